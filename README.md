@@ -1,0 +1,3 @@
+# bookmerge
+
+Combines two bookmark collections into one, on a full terminal screen.

@@ -1,0 +1,98 @@
+// The HTML bookmark file that browsers export and import, known as the Netscape format.
+import html
+
+// A link or a folder. A collection is a list of these in reading order, so a folder holds the
+// deeper entries that follow it.
+pub data Entry {
+  depth: Size,  // how many folders it's in
+  title: Text,
+  address: Text? = none,  // A folder has none.
+  note: Text = "",
+  // Dates, icons, tags and the like, by their names in lower case.
+  attributes: List<(Text, Text)> = [],
+}
+
+pub fn Entry.is_link(self) -> Bool { @address is not none }
+
+pub table Problem | message: LogLine {
+  not_utf8        | "it isn't UTF-8 text"
+  not_bookmarks   | "it isn't a bookmark file in HTML, as a browser exports"
+  cut_short       | "it ends in the middle of a list, so links may be missing"
+}
+
+// Which part of the latest entry the text between tags belongs to.
+type Field = title | note
+
+type Reader {
+  entries: List<Entry> = [],
+  // For each <DL> that's open, whether it holds a folder's contents. The outermost doesn't, except
+  // in Safari's files.
+  open_lists: List<Bool> = [],
+  depth: Size = 0,
+  field: Field? = none,
+  awaits_contents: Bool = false,  // The latest entry is a folder whose <DL> hasn't come yet.
+  has_seen_list: Bool = false,
+}
+
+// Fails with a Problem. A damaged file is refused, since reading a part of it would lose links.
+pub fn read(file: [u8]) -> List<Entry> {
+  source = file.utf8() else fail Problem.not_utf8
+  var reader = Reader {}
+  for token in html.tokenizer(source) {
+    match token {
+      :start(tag) => reader.open(tag)
+      :end(name) => reader.close(name)
+      :text(text) => reader.add_text(text)
+      :comment(_) => {}
+    }
+  }
+
+  if not reader.has_seen_list { fail Problem.not_bookmarks }
+  if not reader.open_lists.is_empty() { fail Problem.cut_short }
+
+  // A note has no end tag, so it has run on into the next line's indentation.
+  for edit entry in reader.entries { entry.note = entry.note.trim() }
+  reader.entries
+}
+
+fn Reader.open(edit self, tag: html.Tag) {
+  match tag.name {
+    "a" => @begin_entry(tag, copy (tag.get("href") else ""))
+    "h3" => @begin_entry(tag, none)
+    "dd" => @field = :note
+    "dt" | "hr" => @field = none
+    "br" => @add_text("\n")
+    "dl" => {
+      @open_lists.push(@awaits_contents)
+      if @awaits_contents { @depth += 1 }
+      (@field, @awaits_contents, @has_seen_list) = (none, false, true)
+    }
+    else => {}
+  }
+}
+
+fn Reader.close(edit self, name: Str) {
+  match name {
+    "a" | "h3" => @field = none
+    "dl" => {
+      if @open_lists.pop() == true { @depth -= 1 }
+      (@field, @awaits_contents) = (none, false)
+    }
+    else => {}
+  }
+}
+
+fn Reader.begin_entry(edit self, tag: html.Tag, take address: Text?) {
+  (@field, @awaits_contents) = (:title, address is none)
+  attributes = tag.attributes.filter(((name, _)) => name != "href")
+  @entries.push(Entry { depth: @depth, title: "", address, attributes })
+}
+
+fn Reader.add_text(edit self, text: Str) {
+  field = @field else return
+  edit entry = @entries.last() else return
+  match field {
+    :title => entry.title.add(text)
+    :note => entry.note.add(text)
+  }
+}

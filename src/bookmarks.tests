@@ -1,0 +1,74 @@
+const firefox = """
+  <!DOCTYPE NETSCAPE-Bookmark-file-1>
+  <TITLE>Bookmarks</TITLE>
+  <H1>Bookmarks Menu</H1>
+  <DL><p>
+      <DT><H3 ADD_DATE="17">Reefs &amp; kelp</H3>
+      <DD>For chapter 2
+      <DL><p>
+          <DT><A HREF="https://a.test/?x=1&copy=2" TAGS="coral">Atlas</A>
+          <DD>Good maps
+          <HR>
+          <DT><H3>Empty</H3>
+          <DL><p>
+          </DL><p>
+      </DL><p>
+      <DT><A HREF="javascript:go(&quot;x&quot;)">Go</A>
+  </DL>
+  """
+
+test "folders, links, notes and attributes are read" {
+  expect read(firefox) == [
+    Entry {
+      depth: 0,
+      title: "Reefs & kelp",
+      note: "For chapter 2",
+      attributes: [("add_date", "17")],
+    },
+    Entry {
+      depth: 1,
+      title: "Atlas",
+      address: "https://a.test/?x=1&copy=2",
+      note: "Good maps",
+      attributes: [("tags", "coral")],
+    },
+    Entry { depth: 1, title: "Empty" },
+    Entry { depth: 0, title: "Go", address: `javascript:go("x")` },
+  ]
+}
+
+fn depths(file: Str) -> List<Size> { read(file).map(entry => entry.depth) }
+
+test "Safari's folders have no list around them" {
+  expect depths("<DT><H3>A</H3><DL><DT><A HREF=a>a</A></DL><DT><H3>B</H3><DL></DL>") == [0, 1, 0]
+}
+
+test "a folder with no list is empty, and a list with no folder adds no depth" {
+  expect depths("<DL><DT><H3>A</H3><DT><A HREF=a>a</A><DL><DT><A HREF=b>b</A></DL></DL>")
+    == [0, 0, 0]
+}
+
+test "a link with no address is still a link" {
+  expect read("<DL><DT><A>Lost</A></DL>") == [Entry { depth: 0, title: "Lost", address: "" }]
+}
+
+test "other files are refused" {
+  expect read(each("", `{"roots": {}}`, "<a href=x>x</a>")) fails :not_bookmarks
+  expect read([0xff, 0xfe]) fails :not_utf8
+}
+
+test "a file that's cut anywhere in its list is refused" {
+  start = firefox.find_bytes("<DL><p>") else panic("it has a list")
+  for size in start + 4..firefox.size { expect read(firefox[..size]) fails :cut_short }
+}
+
+test "no entry is more than one level below a folder" (pieces: List<u8>) {
+  tags = ["<DL>", "</DL>", "<DT>", "<H3>", "</H3>", "<A HREF=a>", "</A>", "<DD>", "x"]
+  file =
+    pieces.map(piece => tags[piece % tags.size]).join("") + "<DL>" + "</DL>".repeat(pieces.size + 1)
+  var deepest = 0
+  for entry in read(file) {
+    expect entry.depth <= deepest
+    deepest = if entry.is_link() { entry.depth } else { entry.depth + 1 }
+  }
+}
