@@ -1,0 +1,54 @@
+// Collections for tests, written as outlines. In "a Reefs[ b c ] Empty[ ]", a word is a link to
+// https://WORD.test, and a word that ends in a bracket opens a folder.
+import ./address
+import ./bookmarks { Entry }
+import ./sources { Id, Sources }
+
+pub fn entries(outline: Str) -> List<Entry> {
+  var found = List<Entry>(), depth = 0
+  for word in outline.words() {
+    if word == "]" {
+      depth -= 1
+    } else if word.strip_suffix("[") is some(title) {
+      found.push(Entry { depth, title })
+      depth += 1
+    } else {
+      found.push(Entry { depth, title: word, address: "https://{word}.test" })
+    }
+  }
+
+  found
+}
+
+pub fn both(left: Str, right: Str) -> Sources {
+  Sources.new("L", entries(left), "R", entries(right), address.usual_tracking)
+}
+
+// Finds a node by a path such as "L/Reefs/b".
+pub fn find(both: Sources, path: Str) -> Id {
+  for id in 0..both.nodes.size {
+    if both.path(id).replace(" / ", "/") == path { return id }
+  }
+
+  panic("there's no {path}")
+}
+
+// Makes an outline from generated numbers. There are few addresses, so that duplicates are common.
+pub fn generated(numbers: [u8]) -> Text {
+  var outline = "", depth = 0
+  for at, number in numbers {
+    match number % 10 {
+      0 | 1 => {
+        outline.add("F{at}[ ")
+        depth += 1
+      }
+      2 | 3 => if depth > 0 {
+        outline.add("] ")
+        depth -= 1
+      }
+      else => outline.add("l{number % 10} ")
+    }
+  }
+
+  outline + "] ".repeat(depth)
+}

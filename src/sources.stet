@@ -1,0 +1,138 @@
+// The two original collections, which never change, and which of their links are duplicates.
+import ./address
+import ./bookmarks { Entry }
+
+pub table Side | title: Str {
+  left         | "Left"
+  right        | "Right"
+}
+
+// A position in `Sources.nodes`.
+pub type Id = Size
+
+// A link, a folder or the top of a collection. Its branch is the nodes from itself up to `end`.
+pub data Node { entry: Entry, parent: Id?, end: Id }
+
+pub type Sources {
+  // The left collection's top and all below it in reading order, and then the right's.
+  pub readonly nodes: List<Node>,
+  pub readonly right_top: Id,
+  pub readonly tracking: List<Text>,
+  // For each node, the number of its group, which is the first node that has the same address.
+  pub readonly groups: List<Id>,
+}
+  claim @groups.size == @nodes.size
+
+  // Two nodes are in one group exactly if they're links with the same address.
+  claim every a in 0..@nodes.size {
+    every b in 0..@nodes.size {
+      (@groups[a] == @groups[b])
+        == (a == b or are_duplicates(key_of(@nodes[a], @tracking), key_of(@nodes[b], @tracking)))
+    }
+  }
+
+pub const left_top: Id = 0
+
+// The titles name the two tops.
+pub fn Sources.new(
+  left_title: Str,
+  take left: List<Entry>,
+  right_title: Str,
+  take right: List<Entry>,
+  take tracking: List<Text>,
+) -> Sources {
+  var nodes = List<Node>()
+  add_tree(edit nodes, left_title, left)
+  right_top = nodes.size
+  add_tree(edit nodes, right_title, right)
+  groups = group_by_key(nodes.map(node => key_of(node, tracking)))
+  Sources { nodes, right_top, tracking, groups }
+}
+
+fn add_tree(edit nodes: List<Node>, title: Str, take entries: List<Entry>) {
+  // The top, and then each folder that the latest entry is in.
+  var open: List<Id> = [nodes.size]
+  nodes.push(Node { entry: Entry { depth: 0, title }, parent: none, end: nodes.size + 1 })
+  for entry in take entries {
+    id = nodes.size
+    depth = entry.depth + 1
+    open.truncate(depth)
+    for folder in open { nodes[folder].end = id + 1 }
+    parent = open[depth - 1]
+    if not entry.is_link() { open.push(id) }
+    nodes.push(Node { entry: Entry { ..entry, depth }, parent, end: id + 1 })
+  }
+}
+
+// Links whose addresses are blank have only their titles, so they're never duplicates.
+fn key_of(node: Node, tracking: [Text]) -> address.Key? {
+  text = try node.entry.address
+  if text.is_blank() { none } else { address.key(text, tracking) }
+}
+
+spec fn are_duplicates(a: address.Key?, b: address.Key?) -> Bool { a is not none and a == b }
+
+fn group_by_key(keys: [address.Key?]) -> List<Id> {
+  claim result.size == keys.size
+  claim every a in 0..keys.size {
+    every b in 0..keys.size {
+      (result[a] == result[b]) == (a == b or are_duplicates(keys[a], keys[b]))
+    }
+  }
+
+  var groups = List<Id>(), first_with = Map<address.Key, Id>()
+  for id, key in keys {
+    invariant groups.size == id
+    invariant every known, first in first_with { first < id and keys[first] == some(known) }
+    invariant every a in 0..id {
+      if keys[a] is some(known) { first_with.get(known) == some(groups[a]) } else { groups[a] == a }
+    }
+
+    if key is some(known) {
+      if not first_with.has(known) { first_with[known] = id }
+      groups.push(first_with[known])
+    } else {
+      groups.push(id)
+    }
+  }
+
+  groups
+}
+
+pub fn Sources.top(self, side: Side) -> Id {
+  match side {
+    :left => left_top
+    :right => @right_top
+  }
+}
+
+pub fn Sources.side(self, id: Id) -> Side {
+  if id < @right_top { :left } else { :right }
+}
+
+pub fn Sources.is_top(self, id: Id) -> Bool { @nodes[id].parent is none }
+
+pub fn Sources.is_link(self, id: Id) -> Bool { @nodes[id].entry.is_link() }
+
+// A link or an empty folder.
+pub fn Sources.is_leaf(self, id: Id) -> Bool { @nodes[id].end == id + 1 }
+
+pub fn Sources.links_in(self, branch: Id) -> List<Id> {
+  var links = List<Id>()
+  for id in branch..@nodes[branch].end {
+    if @is_link(id) { links.push(id) }
+  }
+
+  links
+}
+
+// The titles from the collection's top down to this node.
+pub fn Sources.path(self, id: Id) -> Text {
+  var titles = List<Text>(), next: Id? = id
+  while next is some(at) {
+    titles.push(@nodes[at].entry.title)
+    next = @nodes[at].parent
+  }
+
+  titles.reversed().join(" / ")
+}
