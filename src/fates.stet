@@ -1,0 +1,138 @@
+// What becomes of each link, given what the user has said about it and its duplicates.
+import ./sources { Id }
+
+// What the user has said about a node. One that `yields` was carried, but she then picked another
+// copy of its address.
+pub type Mark = waiting | carried | yields | discarded
+
+// A node as these rules see it. `home` is the combined folder that it would be kept in.
+pub data Standing { group: Id, mark: Mark, home: Id }
+
+pub type Fate =
+  | waiting
+  | disputed  // Copies of its address were carried to different folders.
+  | kept
+  | merged(Id)  // into this copy
+  | discarded
+
+pub fn Fate.is_settled(self) -> Bool { self is not :waiting | :disputed }
+
+// The copies of an address that have the highest rank compete to be kept. Those that yield come
+// back into it if the one that was picked is withdrawn.
+table rank(mark: Mark) -> Size {
+  :carried               => 2
+  :yields                => 1
+  :waiting or :discarded => 0
+}
+
+pub fn decide(nodes: [Standing]) -> List<Fate> {
+  require nodes.all(node => node.group < nodes.size)
+
+  claim result.size == nodes.size
+
+  // Only the user discards a link, and one that she has carried is kept, merged or disputed.
+  claim every id in 0..nodes.size {
+    (result[id] is :discarded) == (nodes[id].mark is :discarded)
+      and (result[id] is :waiting) == (nodes[id].mark is :waiting)
+  }
+
+  // A merged link lives on in a copy that's kept.
+  claim every id in 0..nodes.size {
+    if result[id] is :merged(other) {
+      other < nodes.size and result[other] is :kept and nodes[other].group == nodes[id].group
+    }
+  }
+
+  // No address is kept twice.
+  claim every a in 0..nodes.size {
+    every b in 0..nodes.size {
+      if result[a] is :kept and result[b] is :kept and nodes[a].group == nodes[b].group { a == b }
+    }
+  }
+
+  // The program never chooses between folders. A link that's carried stays in its own.
+  claim every id in 0..nodes.size {
+    if nodes[id].mark is :carried and result[id] is :merged(other) {
+      nodes[other].home == nodes[id].home
+    }
+  }
+
+  // A dispute is always between two folders.
+  claim every id in 0..nodes.size {
+    if result[id] is :disputed {
+      any other in nodes {
+        other.group == nodes[id].group and rank(other.mark) > 0 and other.home != nodes[id].home
+      }
+    }
+  }
+
+  leaders = find_leaders(nodes)
+  is_disputed = find_disputes(nodes, leaders)
+  List.filled_by(nodes.size, id => {
+    group = nodes[id].group
+    match nodes[id].mark {
+      :waiting => Fate.waiting
+      :discarded => :discarded
+      :carried | :yields if is_disputed[group] => :disputed
+      :carried | :yields => if leaders[group] == id { :kept } else { :merged(leaders[group]) }
+    }
+  })
+}
+
+// For each group, the first of its copies that has the highest rank.
+fn find_leaders(nodes: [Standing]) -> List<Id> {
+  require nodes.all(node => node.group < nodes.size)
+
+  claim result.size == nodes.size
+  claim every node in nodes { leads(nodes, result[node.group], node) }
+
+  var leaders = List.filled(nodes.size, Id(0))
+  for id, node in nodes {
+    invariant leaders.size == nodes.size and every leader in leaders { leader < nodes.size }
+    invariant every done in nodes[..id] { leads(nodes, leaders[done.group], done) }
+
+    leader = nodes[leaders[node.group]]
+    if leader.group != node.group or rank(node.mark) > rank(leader.mark) {
+      leaders[node.group] = id
+    }
+  }
+
+  leaders
+}
+
+spec fn leads(nodes: [Standing], leader: Id, node: Standing) -> Bool {
+  leader < nodes.size
+    and nodes[leader].group == node.group
+    and rank(nodes[leader].mark) >= rank(node.mark)
+}
+
+// For each group, whether a copy with its leader's rank is in another folder.
+fn find_disputes(nodes: [Standing], leaders: [Id]) -> List<Bool> {
+  require leaders.size == nodes.size
+  proved require every node in nodes {
+    node.group < nodes.size and leaders[node.group] < nodes.size
+  }
+
+  claim result.size == nodes.size
+  claim every group in 0..nodes.size {
+    result[group]
+      == any node in nodes { node.group == group and rivals(node, nodes[leaders[group]]) }
+  }
+
+  var is_disputed = List.filled(nodes.size, false)
+  for at, node in nodes {
+    invariant is_disputed.size == nodes.size
+    invariant every group in 0..nodes.size {
+      is_disputed[group]
+        == any done in nodes[..at] { done.group == group and rivals(done, nodes[leaders[group]]) }
+    }
+
+    if rivals(node, nodes[leaders[node.group]]) { is_disputed[node.group] = true }
+  }
+
+  is_disputed
+}
+
+fn rivals(node: Standing, leader: Standing) -> Bool {
+  node.mark == leader.mark and node.home != leader.home
+}
