@@ -20,6 +20,8 @@ pub type Sources {
   pub readonly tracking: List<Text>,
   // For each node, the number of its group, which is the first node that has the same address.
   pub readonly groups: List<Id>,
+  // The links of each group that has more than one.
+  pub readonly duplicates: Map<Id, List<Id>>,
 }
   claim @groups.size == @nodes.size
 
@@ -46,7 +48,7 @@ pub fn Sources.new(
   right_top = nodes.size
   add_tree(edit nodes, right_title, right)
   groups = group_by_key(nodes.map(node => key_of(node, tracking)))
-  Sources { nodes, right_top, tracking, groups }
+  Sources { nodes, right_top, tracking, duplicates: list_duplicates(groups), groups }
 }
 
 fn add_tree(edit nodes: List<Node>, title: Str, take entries: List<Entry>) {
@@ -99,6 +101,20 @@ fn group_by_key(keys: [address.Key?]) -> List<Id> {
   groups
 }
 
+fn list_duplicates(groups: [Id]) -> Map<Id, List<Id>> {
+  var duplicates = Map<Id, List<Id>>()
+  for id, group in groups {
+    if group != id { duplicates.get_or_insert(group, [group]).push(id) }
+  }
+
+  duplicates
+}
+
+// All the links that have this one's address, including itself.
+pub fn Sources.copies(self, link: Id) -> List<Id> {
+  if @duplicates.get(@groups[link]) is some(links) { links } else { [link] }
+}
+
 pub fn Sources.top(self, side: Side) -> Id {
   match side {
     :left => left_top
@@ -124,6 +140,15 @@ pub fn Sources.links_in(self, branch: Id) -> List<Id> {
   }
 
   links
+}
+
+pub fn Sources.leaves_in(self, branch: Id) -> List<Id> {
+  var leaves = List<Id>()
+  for id in branch..@nodes[branch].end {
+    if @is_leaf(id) { leaves.push(id) }
+  }
+
+  leaves
 }
 
 // The titles from the collection's top down to this node.

@@ -13,6 +13,7 @@ test "duplicates are found within a collection and across both" {
   expect trees.groups[find(trees, "L/A/a")] == find(trees, "L/a")
   expect trees.groups[find(trees, "R/b")] == find(trees, "L/A/b")
   expect trees.groups[find(trees, "R/c")] == find(trees, "R/c")
+  expect trees.copies(3) == [1, 3] and trees.copies(7) == [7]
 }
 
 fn groups_of(addresses: [Str]) -> List<Id> {

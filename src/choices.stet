@@ -1,0 +1,119 @@
+// What the user has decided so far.
+import ./fates { Mark }
+import ./sources { Id, Sources }
+
+pub type Decision =
+  | pair(Id, Id)        // a folder from each collection
+  | unpair(Id)          // either folder of a pair
+  | swap_name(Id)       // of a pair, between its left folder's and its right's
+  | carry(Id)           // a branch
+  | carry_rest          // all that's waiting
+  | carry_into(Id, Id)  // a branch, and the combined folder to put it in
+  | discard(Id)         // a branch
+  | put_back(Id)        // a branch, so that it's waiting again
+  | pick(Id)            // the copy of an address to keep
+
+pub table Refusal | message: Str {
+  not_two_folders | "Select a folder below the top of each collection."
+  already_paired  | "One of those folders is already in a pair."
+  not_paired      | "That isn't a paired folder."
+  top_stays       | "The top of a collection can't be moved."
+  not_a_folder    | "A branch can only be carried into a folder."
+  inside_itself   | "That would put a folder inside itself."
+}
+
+pub type Choices {
+  // Only a leaf's mark matters. Any other folder goes by what it holds.
+  pub readonly marks: List<Mark>,
+  partners: Map<Id, Id> = Map(),    // in both directions
+  named_by_right: Set<Id> = Set(),  // pairs, by their left folders
+  moved_into: Map<Id, Id> = Map(),
+}
+
+pub Choices is Equal
+
+pub fn Choices.new(trees: Sources) -> Choices {
+  Choices { marks: List.filled(trees.nodes.size, Mark.waiting) }
+}
+
+pub fn Choices.partner(self, folder: Id) -> Id? { @partners.get(folder) }
+
+// The node that stands for this one in the combined tree. A pair is where its left folder is.
+pub fn Choices.stand_in(self, trees: Sources, id: Id) -> Id {
+  if id == trees.right_top { sources.left_top } else { min(id, @partner(id) else id) }
+}
+
+// The combined folder that holds this node. The top holds itself.
+pub fn Choices.home(self, trees: Sources, id: Id) -> Id {
+  @stand_in(trees, @moved_into.get(id) else trees.nodes[id].parent else id)
+}
+
+// The node whose title a node of the combined tree has.
+pub fn Choices.namesake(self, id: Id) -> Id {
+  if @named_by_right.has(id) { @partners[id] } else { id }
+}
+
+// Fails with a Refusal, though it doesn't look for a folder that ends up inside itself.
+pub fn Choices.apply(edit self, trees: Sources, decision: Decision) {
+  match decision {
+    :pair(a, b) => @pair(trees, a, b)
+    :unpair(folder) => {
+      partner = @partners.swap_remove(folder) else fail Refusal.not_paired
+      _ = @partners.swap_remove(partner)
+      _ = @named_by_right.swap_remove(min(folder, partner))
+    }
+    :swap_name(folder) => {
+      left = min(folder, @partner(folder) else fail Refusal.not_paired)
+      if not @named_by_right.swap_remove(left) { @named_by_right.add(left) }
+    }
+    :carry(branch) => @carry(trees, branch)
+    :carry_rest => for top in [sources.left_top, trees.right_top] {
+      @carry_waiting(trees.leaves_in(top))
+    }
+    :carry_into(branch, folder) => {
+      if trees.is_top(branch) { fail Refusal.top_stays }
+      if trees.is_link(folder) { fail Refusal.not_a_folder }
+      @moved_into[@stand_in(trees, branch)] = folder
+      @carry(trees, branch)
+    }
+    :discard(branch) => for id in trees.leaves_in(branch) { @marks[id] = :discarded }
+    :put_back(branch) => {
+      for id in trees.leaves_in(branch) { @marks[id] = :waiting }
+      @moved_into.retain((id, _) => not branch <= id < trees.nodes[branch].end)
+    }
+    :pick(link) => {
+      for id in trees.copies(link) {
+        if @marks[id] is :carried { @marks[id] = :yields }
+      }
+
+      @marks[link] = :carried
+    }
+  }
+}
+
+fn Choices.pair(edit self, trees: Sources, a: Id, b: Id) {
+  if trees.side(a) == trees.side(b) or [a, b].any(id => trees.is_link(id) or trees.is_top(id)) {
+    fail Refusal.not_two_folders
+  }
+
+  if @partners.has(a) or @partners.has(b) { fail Refusal.already_paired }
+  @partners[a] = b
+  @partners[b] = a
+}
+
+// Carrying a branch leaves alone what was decided inside it, unless all of it was discarded.
+fn Choices.carry(edit self, trees: Sources, branch: Id) {
+  leaves = trees.leaves_in(branch)
+  if trees.is_leaf(branch) or leaves.all(id => @marks[id] is :discarded) {
+    for id in leaves { @marks[id] = :carried }
+  }
+
+  @carry_waiting(leaves)
+  if @partner(branch) is some(partner) { @carry_waiting(trees.leaves_in(partner)) }
+}
+
+fn Choices.carry_waiting(edit self, leaves: [Id]) {
+  for id in leaves {
+    if @marks[id] is :waiting { @marks[id] = :carried }
+  }
+}

@@ -1,0 +1,56 @@
+import ./samples { both }
+
+// 0 L, 1 A, 2 a, 3 b, 4 B, 5 c, and 6 R, 7 X, 8 a, 9 Y, 10 d
+fn trees() -> Sources { both("A[ a b ] B[ c ]", "X[ a ] Y[ d ]") }
+
+fn after(decisions: [Decision]) -> Choices {
+  var choices = Choices.new(trees())
+  for decision in decisions { choices.apply(trees(), decision) }
+  choices
+}
+
+// The first letter of each link's mark.
+fn marks_after(decisions: [Decision]) -> Text {
+  choices = after(decisions)
+  [2, 3, 5, 8, 10].map(id => choices.marks[id].name[..1]).join("")
+}
+
+test "a branch is carried with its partner, but discarded alone" {
+  expect marks_after([:carry(1)]) == "ccwww"
+  expect marks_after([:pair(1, 7), :carry(7)]) == "ccwcw"
+  expect marks_after([:pair(1, 7), :discard(1)]) == "ddwww"
+}
+
+test "carrying spares what was discarded inside the branch, unless that's all of it" {
+  expect marks_after([:discard(3), :carry(1), :carry(1)]) == "cdwww"
+  expect marks_after([:discard(1), :carry(1)]) == "ccwww"
+  expect marks_after([:discard(7), :pair(1, 7), :carry(1)]) == "ccwdw"
+  expect marks_after([:discard(6), :carry_rest]) == "cccdd"
+}
+
+test "a pick makes the other carried copies yield" {
+  expect marks_after([:carry_rest, :pick(8)]) == "ycccc"
+  expect marks_after([:carry_rest, :pick(8), :carry(1)]) == "ycccc"
+  expect marks_after([:discard(2), :pick(8)]) == "dwwcw"
+}
+
+test "a pair's links share a home, under either name" {
+  expect after([]).home(trees(), 8) == 7 and after([]).home(trees(), 7) == 0
+  expect after([:pair(1, 7)]).home(trees(), 8) == 1
+  expect after([:pair(1, 7), :swap_name(7)]).namesake(1) == 7
+  expect after([:pair(1, 7), :swap_name(1), :unpair(7)]) == after([])
+}
+
+test "a branch that's carried into a folder can be put back" {
+  expect after([:carry_into(9, 4)]).home(trees(), 9) == 4
+  expect after([:pair(1, 7), :carry_into(7, 4)]).home(trees(), 1) == 4
+  expect after([:carry_into(10, 4), :put_back(9)]) == after([])
+}
+
+test "decisions that make no sense are refused" {
+  expect after([each(Decision.pair(1, 4), :pair(2, 7), :pair(0, 7))]) fails :not_two_folders
+  expect after([:pair(1, 7), :pair(4, 7)]) fails :already_paired
+  expect after([each(Decision.unpair(1), :swap_name(1))]) fails :not_paired
+  expect after([:carry_into(6, 1)]) fails :top_stays
+  expect after([:carry_into(7, 2)]) fails :not_a_folder
+}
