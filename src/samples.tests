@@ -2,6 +2,8 @@
 // https://WORD.test, and a word that ends in a bracket opens a folder.
 import ./address
 import ./bookmarks { Entry }
+import ./choices { Decision }
+import ./merge { Merge }
 import ./sources { Id, Sources }
 
 pub fn entries(outline: Str) -> List<Entry> {
@@ -51,4 +53,23 @@ pub fn generated(numbers: [u8]) -> Text {
   }
 
   outline + "] ".repeat(depth)
+}
+
+// Makes any decision that the screen could ask for, from generated numbers.
+pub fn any_decision(merge: Merge, kind: u8, first: u8, second: u8) -> Decision {
+  trees = merge.trees.value
+  (a, b) = (first % trees.nodes.size, second % trees.nodes.size)
+  match kind % 10 {
+    0 | 1 => :pair(
+      first % trees.right_top,
+      trees.right_top + second % (trees.nodes.size - trees.right_top),
+    )
+    2 => :unpair(a)
+    3 => :swap_name(a)
+    4 => :carry(a)
+    5 | 6 => :carry_into(a, b)
+    7 => :discard(a)
+    8 => :put_back(a)
+    else => if trees.is_link(a) { :pick(a) } else { :carry_rest }
+  }
 }

@@ -1,0 +1,99 @@
+import ./combined { Dispute, Tally }
+import ./samples { any_decision, both, generated }
+
+// The combined tree as an outline, with a question mark on each disputed link.
+fn Merge.outline(self) -> Text {
+  var words = List<Text>()
+  rows = @combined.rows[1..]
+  for at, row in rows {
+    title = @trees.nodes[@chosen.namesake(row.id)].entry.title
+    is_link = @trees.is_link(row.id)
+    words.push(
+      title
+        + if not is_link { "[" } else if @combined.fates[row.id] is :disputed { "?" } else { "" }
+    )
+    next_depth = rows.get(at + 1)?.depth else 1
+    for _ in next_depth..row.depth + if is_link { 0 } else { 1 } { words.push("]") }
+  }
+
+  words.join(" ")
+}
+
+fn Merge.at(self, path: Str) -> sources.Id { samples.find(@trees.value, path) }
+
+fn Merge.make(edit self, decision: Decision) { expect @decide([decision]) }
+
+test "a branch comes with the folders above it" {
+  var merge = Merge.new(both("a A[ b B[ c ] E[ ] ]", "d"))
+  expect merge.outline() == ""
+  merge.make(:carry(merge.at("L/A/B")))
+  expect merge.outline() == "A[ B[ c ] ]"
+  merge.make(:carry_rest)
+  expect merge.outline() == "a A[ b B[ c ] E[ ] ] d"
+}
+
+test "pairing two folders ends the disputes between them" {
+  var merge = Merge.new(both("A[ a b ]", "P[ X[ b c Y[ d ] ] ]"))
+  merge.make(:carry_rest)
+  expect merge.outline() == "A[ a b? ] P[ X[ b? c Y[ d ] ] ]"
+  merge.make(:pair(merge.at("L/A"), merge.at("R/P/X")))
+  expect merge.outline() == "A[ a b c Y[ d ] ]"
+  expect merge.combined.tally == Tally { kept: 4, merged: 1 } and merge.combined.disputes.is_empty()
+  merge.make(:swap_name(merge.at("L/A")))
+  expect merge.outline() == "X[ a b c Y[ d ] ]"
+}
+
+test "a pick settles a dispute, until another copy arrives" {
+  var merge = Merge.new(both("A[ a ] B[ a ]", "X[ a ]"))
+  merge.make(:carry(merge.at("L")))
+  expect merge.combined.disputes == [Dispute { copies: [2, 4], is_open: true }]
+  merge.make(:pick(merge.at("L/B/a")))
+  expect merge.outline() == "B[ a ]" and not merge.combined.disputes[0].is_open
+  merge.make(:carry(merge.at("R")))
+  expect merge.combined.disputes == [Dispute { copies: [2, 4, 7], is_open: true }]
+}
+
+test "no step can put a folder inside itself" {
+  var merge = Merge.new(both("A[ a B[ b ] ]", "X[ x Y[ y ] ]"))
+  (a, b, x, y) = (merge.at("L/A"), merge.at("L/A/B"), merge.at("R/X"), merge.at("R/X/Y"))
+  expect merge.decide([:carry_into(a, each(a, b))]) fails :inside_itself
+  merge.make(:carry_into(a, y))
+  expect merge.decide([:pair(b, x)]) fails :inside_itself
+  merge.make(:carry_into(b, x))
+  merge.make(:carry_into(a, b))
+  expect merge.decide([:put_back(b)]) fails :inside_itself
+  expect merge.outline() == "X[ B[ A[ a ] b ] ]"
+}
+
+test "folders that nest in opposite orders can both be paired" {
+  var merge = Merge.new(both("A[ a B[ b ] ]", "Y[ b X[ a c ] ]"))
+  merge.make(:pair(merge.at("L/A"), merge.at("R/Y/X")))
+  merge.make(:pair(merge.at("L/A/B"), merge.at("R/Y")))
+  merge.make(:carry_rest)
+  expect merge.outline() == "A[ a B[ b ] c ]"
+}
+
+test "the tree has each kept link once, and undo retraces each step" (
+  left: [u8; 10],
+  right: [u8; 10],
+  steps: List<(u8, u8, u8)>,
+) {
+  var merge = Merge.new(both(generated(left), generated(right))), earlier = List<Choices>()
+  for (kind, first, second) in steps {
+    before = copy merge.chosen.value
+    has_changed = merge.decide([any_decision(merge, kind, first, second)]) catch _ { false }
+    if has_changed { earlier.push(before) } else { expect merge.chosen.value == before }
+
+    for id, fate in merge.combined.fates {
+      if not merge.trees.is_link(id) { continue }
+      times = merge.combined.rows.count(row => row.id == id)
+      expect times == if fate is :kept | :disputed { 1 } else { 0 }
+      if fate is :disputed {
+        expect merge.combined.disputes.any(dispute => dispute.is_open and dispute.copies.has(id))
+      }
+    }
+  }
+
+  for before in earlier.reversed() { expect merge.undo() and merge.chosen.value == before }
+  expect not merge.undo() and merge.outline() == ""
+}
