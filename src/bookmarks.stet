@@ -96,3 +96,75 @@ fn Reader.add_text(edit self, text: Str) {
     :note => entry.note.add(text)
   }
 }
+
+// Browsers' importers go by these exact tags, with one entry to a line.
+pub fn write(entries: [Entry]) -> Text {
+  var file = """
+    <!DOCTYPE NETSCAPE-Bookmark-file-1>
+    <META HTTP-EQUIV="Content-Type" CONTENT="text/html; charset=UTF-8">
+    <TITLE>Bookmarks</TITLE>
+    <H1>Bookmarks</H1>
+    <DL><p>
+
+    """
+
+  for at, entry in entries {
+    indent = "    ".repeat(entry.depth + 1)
+    file.add("{indent}<DT>{entry.element()}\n")
+    if not entry.note.is_empty() { file.add("{indent}<DD>{escape(entry.note)}\n") }
+    if not entry.is_link() { file.add("{indent}<DL><p>\n") }
+
+    open_depth = if entry.is_link() { entry.depth } else { entry.depth + 1 }
+    next_depth = entries.get(at + 1)?.depth else 0
+    for depth in reverse next_depth..open_depth { file.add("{"    ".repeat(depth + 1)}</DL><p>\n") }
+  }
+
+  file + "</DL><p>\n"
+}
+
+fn Entry.element(self) -> Text {
+  attributes =
+    @attributes.map(((name, value)) => " {name.upper_ascii()}=\"{escape(value)}\"").join("")
+  address = @address else return "<H3{attributes}>{escape(@title)}</H3>"
+  "<A HREF=\"{escape(address)}\"{attributes}>{escape(@title)}</A>"
+}
+
+// An Html value won't do here, since it would replace a bookmarklet's address with a harmless one.
+fn escape(text: Str) -> Text {
+  var escaped = ""
+  for char in text.chars {
+    match char {
+      '&' => escaped.add("&amp;")
+      '<' => escaped.add("&lt;")
+      '>' => escaped.add("&gt;")
+      '"' => escaped.add("&quot;")
+      '\n' | '\r' => escaped.add("&#{Int(char)};")
+      else => escaped.push_char(char)
+    }
+  }
+
+  escaped
+}
+
+// Adds what a duplicate knows that this entry doesn't: its note, its tags and any other attribute.
+pub fn Entry.absorb(edit self, other: Entry) {
+  if not @note.contains(other.note) {
+    @note.add(if @note.is_empty() { other.note } else { "\n{other.note}" })
+  }
+
+  for (name, value) in other.attributes {
+    at = @attributes.find_where(((own, _)) => own == name) else {
+      @attributes.push((name, value))
+      continue
+    }
+
+    if name == "tags" {
+      var tags = List<Text>()
+      for tag in "{@attributes[at].1},{value}".split(',') {
+        if not tag.is_blank() { tags.push_unique(tag.trim()) }
+      }
+
+      @attributes[at].1 = tags.join(",")
+    }
+  }
+}

@@ -72,3 +72,71 @@ test "no entry is more than one level below a folder" (pieces: List<u8>) {
     deepest = if entry.is_link() { entry.depth } else { entry.depth + 1 }
   }
 }
+
+test "a file is written as browsers write it" {
+  expect write(read(firefox)).lines()[4..].join("\n") == """
+    <DL><p>
+        <DT><H3 ADD_DATE="17">Reefs &amp; kelp</H3>
+        <DD>For chapter 2
+        <DL><p>
+            <DT><A HREF="https://a.test/?x=1&amp;copy=2" TAGS="coral">Atlas</A>
+            <DD>Good maps
+            <DT><H3>Empty</H3>
+            <DL><p>
+            </DL><p>
+        </DL><p>
+        <DT><A HREF="javascript:go(&quot;x&quot;)">Go</A>
+    </DL><p>
+    """
+}
+
+test "what's written reads back" (drawn: List<(u8, Text, Text?, Text, Text)>) {
+  var entries = List<Entry>(), deepest = 0
+  for (depth, title, address, note, tags) in drawn {
+    entry = Entry {
+      depth: depth % (deepest + 1),
+      title,
+      address,
+      note: note.trim(),
+      attributes: [("tags", tags)],
+    }
+
+    deepest = if entry.is_link() { entry.depth } else { entry.depth + 1 }
+    entries.push(entry)
+  }
+
+  // HTML can't hold a NUL, so no entry that was read from a file has one.
+  file = write(entries)
+  expect read(file) == entries or file.has(0)
+  expect read(write(read(file))) == read(file)
+}
+
+test "a NUL doesn't get past the reader" {
+  expect read("<DL><A HREF=\"a\x00\">b\x00&#0;</A></DL>")
+    == [Entry { depth: 0, title: "b\u{fffd}", address: "a\u{fffd}" }]
+}
+
+test "a duplicate's note, tags and keyword survive" {
+  var entry = Entry {
+    depth: 0,
+    title: "A",
+    note: "Mine",
+    attributes: [("tags", "x,y"), ("add_date", "1")],
+  }
+
+  other = Entry {
+    depth: 1,
+    title: "B",
+    note: "Theirs",
+    attributes: [("add_date", "2"), ("shortcuturl", "k"), ("tags", "y, z")],
+  }
+
+  entry.absorb(other)
+  entry.absorb(other)
+  expect entry == Entry {
+    depth: 0,
+    title: "A",
+    note: "Mine\nTheirs",
+    attributes: [("tags", "x,y,z"), ("add_date", "1"), ("shortcuturl", "k")],
+  }
+}
