@@ -1,7 +1,7 @@
 // A merge in progress: the sources, the decisions that were made, and the tree that they give.
 import ./choices { Choices, Decision }
 import ./combined { Combined }
-import ./sources { Sources }
+import ./sources { Id, Sources }
 
 // The screen copies this at each key, so its large parts are shared.
 pub type Merge {
@@ -56,4 +56,38 @@ pub fn Merge.undo(edit self) -> Bool {
 fn Merge.adopt(edit self, take chosen: Choices) {
   @combined = Frozen.of(Combined.new(@trees.value, chosen))
   @chosen = Frozen.of(chosen)
+}
+
+// The title of a node in the combined tree.
+pub fn Merge.title(self, id: Id) -> Str {
+  if id == sources.left_top { "Combined" } else { @trees.nodes[@chosen.namesake(id)].entry.title }
+}
+
+// The folders of the combined tree that this node is in, or would be in, from the top down.
+pub fn Merge.home_path(self, id: Id) -> Text {
+  var titles = List<Text>(), above = id
+  while above != sources.left_top {
+    above = @chosen.home(@trees.value, above)
+    titles.push(@title(above))
+  }
+
+  titles.reversed().join(" / ")
+}
+
+// The copy of this link's address that's in the combined tree for good, which may be itself.
+pub fn Merge.kept_copy(self, link: Id) -> Id? {
+  if @combined.fates[link] is :merged(kept) { return kept }
+  @trees.copies(link).first_where(other => @combined.fates[other] is :kept)
+}
+
+pub fn Merge.is_finished(self) -> Bool {
+  claim result == every id in 0..@combined.fates.size {
+    not @trees.is_link(id) or @combined.fates[id] is :kept | :merged(_) | :discarded
+  }
+
+  for id, fate in @combined.fates {
+    if @trees.is_link(id) and not fate.is_settled() { return false }
+  }
+
+  true
 }

@@ -1,0 +1,111 @@
+import ./choices
+import ./samples { any_decision, both, generated }
+import ./sources { Sources }
+
+fn finish(edit merge: Merge) -> Results {
+  _ = merge.decide([:carry_rest])
+  _ = merge.decide(merge.combined.disputes
+    .filter(each_one => each_one.is_open)
+    .map(dispute => { choices.Decision.pick(dispute.copies[0]) }))
+  Results.of_merge(merge) else panic("nothing is left to decide")
+}
+
+test "there are no results while a link is waiting or disputed" {
+  var merge = Merge.new(both("A[ a ]", "a"))
+  expect Results.of_merge(merge) is none
+  expect merge.decide([:carry_rest]) and Results.of_merge(merge) is none
+  expect merge.decide([:pick(2)]) and Results.of_merge(merge) is not none
+}
+
+test "the record says what went, from where, and what's left of it" {
+  left = [
+    Entry { depth: 0, title: "Reefs" },
+    Entry { depth: 1, title: "Atlas", address: "https://a.test/" },
+    Entry { depth: 1, title: "Old\nAddress: x\x1b", address: "https://old.test", note: "Dead?" },
+  ]
+  right = [
+    Entry { depth: 0, title: "Misc" },
+    Entry {
+      depth: 1,
+      title: "Maps",
+      address: "https://a.test?gclid=1",
+      attributes: [("tags", "sea")],
+    },
+  ]
+
+  var merge = Merge.new(Sources.new("a.html", left, "b.html", right, ["gclid"]))
+  expect merge.decide([:discard(3)])
+  results = finish(edit merge)
+  expect bookmarks.read(results.collection)
+    == [left[0], Entry { ..left[1], attributes: [("tags", "sea")] }]
+  expect results.record == """
+    What isn't in bookmarks.html
+
+    a.html: 2 links
+    b.html: 1 link
+    1 kept, 1 merged with a duplicate, 1 discarded
+    Tracking parameters: gclid
+
+    DISCARDED LINKS
+
+    Title:   Old Address: x{" "}
+    Address: https://old.test
+    Was in:  a.html / Reefs
+    Note:    Dead?
+
+    LINKS MERGED WITH A DUPLICATE
+
+    Title:   Maps
+    Address: https://a.test?gclid=1
+    Was in:  b.html / Misc
+    Tags:    sea
+    Kept as: https://a.test/
+    Kept in: Combined / Reefs
+
+    FOLDERS LEFT OUT, WITH NOTHING TO HOLD
+
+    Title:   Misc
+    Was in:  b.html
+
+    """
+}
+
+test "a pair keeps both folders' details under the name that was chosen" {
+  toolbar: List<(Text, Text)> = [("personal_toolbar_folder", "true")]
+  left = [Entry { depth: 0, title: "Bar", attributes: toolbar }]
+  right = [Entry { depth: 0, title: "Favorites", note: "Daily" }]
+  var merge = Merge.new(Sources.new("L", left, "R", right, []))
+  expect merge.decide([:pair(1, 3), :swap_name(1)])
+  expect bookmarks.read(finish(edit merge).collection)
+    == [Entry { ..right[0], attributes: toolbar }]
+}
+
+fn addresses_in(entries: [Entry]) -> List<Text> { entries.filter_map(entry => entry.address) }
+
+fn recorded(section: Str) -> List<Text> {
+  section.lines().filter_map(line => line.strip_prefix("Address: ")).map(text => copy text)
+}
+
+// This looks only at the two texts that come out.
+test "whatever is decided, each original link is in the collection or the record" (
+  left: [u8; 12],
+  right: [u8; 12],
+  steps: List<(u8, u8, u8)>,
+) {
+  var merge = Merge.new(both(generated(left), generated(right))), has_discarded = false
+  for (kind, first, second) in steps {
+    decision = any_decision(merge, kind, first, second)
+    if decision is :discard(_) { has_discarded = true }
+    _ = merge.decide([decision]) catch _ { false }
+  }
+
+  results = finish(edit merge)
+  kept = addresses_in(bookmarks.read(results.collection))
+  (before, some(after)) = results.record.cut_text("LINKS MERGED") else panic("it has that section")
+  (discarded, merged) = (recorded(before), recorded(after))
+  originals = addresses_in(samples.entries(generated(left) + generated(right)))
+
+  expect (kept + discarded + merged).sorted() == originals.sorted()
+  expect Set.of(kept).size == kept.size and merged.all(address => kept.has(address))
+  expect has_discarded or discarded.is_empty()
+}
