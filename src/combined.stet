@@ -15,6 +15,12 @@ pub data Tally {
   discarded: Size = 0,
 }
 
+pub Tally is Shown {
+  fn text(self) -> Text {
+    "{@waiting} waiting, {@disputed} disputed, {@kept} kept, {@merged} merged, {@discarded} discarded"
+  }
+}
+
 // An address whose copies were carried to more than one folder. It's listed even after a pick.
 pub data Dispute { copies: List<Id>, is_open: Bool }
 

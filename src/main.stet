@@ -6,8 +6,11 @@ import io
 import screen_io { ScreenIo }
 import terminal
 import extra/term_ui as ui
+import ./address
+import ./app { App }
 import ./bookmarks { Entry }
-import ./view { App }
+import ./sources { Sources }
+import ./view
 
 // Combines two bookmark files, as browsers export them in HTML, into one.
 data Options {
@@ -45,7 +48,9 @@ fn run_on_screen(edit app: App) -> ui.Ending {
 }
 
 fn run(options: Options) -> u8 {
-  var app = App { left: Frozen.of(load(options.left)), right: Frozen.of(load(options.right)) }
+  (left, right) = (options.left, options.right)
+  var app =
+    App.new(Sources.new(left.text(), load(left), right.text(), load(right), address.usual_tracking))
   match run_on_screen(edit app) {
     :quit => 0
     :interrupted => 130  // as a shell reports Ctrl-C

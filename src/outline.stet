@@ -29,6 +29,9 @@ pub fn Outline.size(self) -> Size { @lines.size }
 
 pub fn Outline.row(self, line: Size) -> Row { @rows[@lines[line]] }
 
+// A line's row and all that are below it, even in closed folders.
+pub fn Outline.branch(self, line: Size) -> [Row] { @rows[@lines[line]..@row(line).end] }
+
 pub fn Outline.selected_id(self) -> Id { @row(@selected).id }
 
 pub fn Outline.is_open(self, line: Size) -> Bool { line == 0 or @opened.has(@row(line).id) }

@@ -80,7 +80,7 @@ fn describe(merge: Merge, id: Id) -> Text {
   node = trees.nodes[id]
   var lines = "\n" + field("Title", node.entry.title)
   if node.entry.address is some(address) { lines.add(field("Address", address)) }
-  if node.parent is some(parent) { lines.add(field("Was in", trees.path(parent))) }
+  lines.add(field("Was in", trees.folder_path(id)))
   if not node.entry.note.is_empty() { lines.add(field("Note", node.entry.note)) }
   for (name, value) in node.entry.attributes {
     if name == "tags" { lines.add(field("Tags", value)) }

@@ -161,3 +161,8 @@ pub fn Sources.path(self, id: Id) -> Text {
 
   titles.reversed().join(" / ")
 }
+
+// The path of the folder that a node is in.
+pub fn Sources.folder_path(self, id: Id) -> Text {
+  if @nodes[id].parent is some(parent) { @path(parent) } else { "" }
+}

@@ -1,21 +1,24 @@
-// What the screen shows, and what each key does.
+// What's on every screen, and the keys that work everywhere.
 import extra/term_ui as ui
-import ./bookmarks { Entry }
-
-pub data App { left: Frozen<List<Entry>>, right: Frozen<List<Entry>> }
+import extra/tui { Style }
+import ./app { App }
+import ./branches_view
 
 pub fn show(edit app: App) {
-  ui.row(() => {
-    tree("Left", app.left.value)
-    tree("Right", app.right.value)
+  ui.intercept_keys(_ => {
+    app.notice.clear()
+    false
   })
 
+  branches_view.show(edit app)
+  if ui.is_pressed(:char('u'), help: "undo") { app.undo() }
   if ui.is_pressed(:char('q'), help: "quit") { ui.quit() }
-  ui.key_help()
-}
 
-fn tree(name: Str, entries: [Entry]) {
-  ui.panel(name, () => ui.scroll_list(name, entries.size, row => {
-    ui.label("  ".repeat(entries[row].depth) + entries[row].title)
-  }))
+  if app.notice.is_empty() {
+    ui.label("{app.merge.combined.tally}", style: Style { bold: true })
+  } else {
+    ui.label(app.notice, style: Style { color: :yellow, bold: true })
+  }
+
+  ui.key_help()
 }

@@ -1,0 +1,56 @@
+// A Session runs the view with no terminal.
+import ./samples
+
+const down = "\x1b[B"
+const right = "\x1b[C"
+
+type Driver { app: App, session: ui.Session }
+
+fn Driver.new(left_outline: Str, right_outline: Str) -> Driver {
+  Driver {
+    app: App.new(samples.both(left_outline, right_outline)),
+    session: ui.Session.new((80, 24)),
+  }
+}
+
+// Types the keys, and returns the text on the screen.
+fn Driver.press(edit self, keys: Str) -> Text {
+  @session.send_keys(keys)
+  @session.render((edit provider) => with ui.View = edit provider { show(edit @app) }).text()
+}
+
+test "branches are carried, discarded, put back and undone" {
+  var user = Driver.new("Reefs[ a b ] Junk[ z ]", "Misc[ c ]")
+  expect user.press("").contains("4 waiting, 0 disputed, 0 kept, 0 merged, 0 discarded")
+  expect user.press("{down}c{down}x")
+    .contains("1 waiting, 0 disputed, 2 kept, 0 merged, 1 discarded")
+  expect user.press("").count("+   ▸ Reefs") == 2 and user.press("").contains("x   ▸ Junk")
+  expect user.press("b").contains("·   ▸ Junk")
+  expect user.press("u").contains("x   ▸ Junk")
+  expect user.press("C").contains("0 waiting, 0 disputed, 3 kept, 0 merged, 1 discarded")
+  expect user.press("C").contains("That changes nothing.")
+}
+
+test "a branch is carried into the folder that's selected in the combined tree" {
+  var user = Driver.new("Reefs[ a ]", "Misc[ c ]")
+  _ = user.press("c\t{down}\t{down}{right}\t\t")
+  expect user.press("i{right}{down}").contains("Kept in Combined / Reefs / Misc")
+  expect user.press("\t\t{down}i").contains("That would put a folder inside itself.")
+}
+
+test "n finds each link that's waiting, and its duplicates are named" {
+  var user = Driver.new("A[ B[ a ] ] b", "X[ a ]")
+  screen = user.press("n")
+  expect screen.contains("https://a.test") and screen.contains("1 duplicate: R / X")
+  expect user.press("n").contains("https://b.test")
+  expect user.press("cn").contains("https://a.test")
+  expect user.press("cn").contains("No link is waiting on this side.")
+}
+
+test "the focus stays when the screen gets wide enough for three columns" {
+  var user = Driver.new("a", "b")
+  _ = user.press("\t\t")
+  user.session.resize((140, 30))
+  expect user.press("").lines().any(line => line.contains("Left") and line.contains("Combined"))
+  expect user.session.focused_name() == "combined"
+}
