@@ -3,7 +3,13 @@ import ./choices { Decision }
 import ./combined { Row }
 import ./merge { Merge }
 import ./outline { Outline }
+import ./pairing { Proposal }
 import ./sources { Id, Side, Sources }
+
+pub table Screen | title: Str | key: Char {
+  pairings       | "Pairings" | '1'
+  branches       | "Branches" | '2'
+}
 
 pub table Pane | title: Str {
   left         | "Left"
@@ -13,13 +19,19 @@ pub table Pane | title: Str {
 
 pub data App {
   merge: Merge,
+  screen: Screen,
+  proposals: Frozen<List<Proposal>>,
+  selected_proposal: Size = 0,
   outlines: List<Outline>,  // by pane
   notice: Text = "",        // what the latest key did, if that isn't plain to see
 }
 
 pub fn App.new(take trees: Sources) -> App {
+  proposals = pairing.propose(trees)
   started = Merge.new(trees)
   App {
+    screen: if proposals.is_empty() { :branches } else { :pairings },
+    proposals: Frozen.of(proposals),
     outlines: [
       Outline.new(rows_of(started.trees.value, :left)),
       Outline.new(rows_of(started.trees.value, :right)),
@@ -49,6 +61,17 @@ pub fn App.decide(edit self, take decisions: List<Decision>) {
   }
 
   if has_changed { @show_combined() } else { @notice = "That changes nothing." }
+}
+
+pub fn App.toggle_pair(edit self, left: Id, right: Id) {
+  @decide([if @merge.chosen.partner(left) == right { :unpair(left) } else { :pair(left, right) }])
+}
+
+// A folder that was paired by hand stays as it is.
+pub fn App.accept_all(edit self) {
+  open =
+    @proposals.filter(pair => [pair.left, pair.right].all(id => @merge.chosen.partner(id) is none))
+  @decide(open.map(pair => Decision.pair(pair.left, pair.right)))
 }
 
 pub fn App.undo(edit self) {

@@ -14,6 +14,17 @@ pub data Entry {
 
 pub fn Entry.is_link(self) -> Bool { @address is not none }
 
+// What to call it on the screen, even if it has no title.
+pub fn Entry.label(self) -> Str {
+  if not @title.is_blank() {
+    @title
+  } else if @address is some(address) {
+    address
+  } else {
+    "(no name)"
+  }
+}
+
 pub table Problem | message: LogLine {
   not_utf8        | "it isn't UTF-8 text"
   not_bookmarks   | "it isn't a bookmark file in HTML, as a browser exports"

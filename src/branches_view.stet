@@ -36,7 +36,8 @@ fn tree(edit app: App, pane: Pane) {
     if ui.is_pressed(:right) { app.outline(pane).open() }
     if ui.is_pressed(:left) { app.outline(pane).close() }
     if pane is not :combined { source_keys(edit app, pane) }
-    if ui.is_pressed(:char('C'), help: "carry the rest") { app.decide([:carry_rest]) }
+    if ui.is_pressed(:char('s')) { app.decide([:swap_name(app.selected(pane))]) }
+    if ui.is_pressed(:char('a'), help: "carry all") { app.decide([:carry_rest]) }
   })
 }
 
@@ -57,6 +58,10 @@ fn source_keys(edit app: App, pane: Pane) {
 
   if ui.is_pressed(:char('x'), help: "discard") { app.decide([:discard(id)]) }
   if ui.is_pressed(:char('b'), help: "put back") { app.decide([:put_back(id)]) }
+  if ui.is_pressed(:char('p'), help: "pair") {
+    app.toggle_pair(app.selected(:left), app.selected(:right))
+  }
+
   if ui.is_pressed(:char('n'), help: "next waiting") { app.go_to_waiting(pane) }
 }
 
@@ -85,24 +90,20 @@ fn line(app: App, pane: Pane, at: Size) {
   merge = app.merge
   row = app.outline(pane).row(at)
   is_link = merge.trees.is_link(row.id)
-  (fate, title, count) = if pane is :combined {
+  (fate, namesake, count) = if pane is :combined {
     links = app.outline(pane).branch(at).filter(inner => merge.trees.is_link(inner.id))
     is_disputed = links.any(inner => merge.combined.fates[inner.id] is :disputed)
-    (if is_disputed { Fate.disputed } else { :kept }, merge.title(row.id), links.size)
+    (if is_disputed { Fate.disputed } else { :kept }, merge.chosen.namesake(row.id), links.size)
   } else {
-    (
-      summary(merge, row.id),
-      merge.trees.nodes[row.id].entry.title[..],
-      merge.trees.links_in(row.id).size,
-    )
+    (summary(merge, row.id), row.id, merge.trees.links_in(row.id).size)
   }
 
   (mark, color) = sign(fate)
   arrow = if is_link { "" } else if app.outline(pane).is_open(at) { "▾ " } else { "▸ " }
-  shown = if title.is_blank() {
-    merge.trees.nodes[row.id].entry.address else "(no name)"
+  shown = if pane is :combined and at == 0 {
+    merge.title(row.id)
   } else {
-    title
+    merge.trees.nodes[namesake].entry.label()
   }
 
   style = Style { bold: not is_link, strike: fate is :discarded, dim: fate is :discarded }
@@ -116,6 +117,7 @@ fn line(app: App, pane: Pane, at: Size) {
       width: :fill,
     )
     copies = merge.trees.copies(row.id).size
+    if merge.chosen.partner(row.id) is not none { ui.label("↔", style: Style { color: :magenta }) }
     if not is_link { ui.label("{count}", style: dim) }
     if copies > 1 and pane is not :combined { ui.label("×{copies}", style: dim) }
   })
@@ -144,4 +146,7 @@ fn details(merge: Merge, id: Id) {
 fn folder_details(merge: Merge, id: Id) {
   ui.label(merge.trees.path(id), style: Style { bold: true })
   ui.label("{merge.combined.tally_of(merge.trees.value, id)}")
+  if merge.chosen.partner(id) is some(partner) {
+    ui.label("Paired with {merge.trees.path(partner)}", style: Style { color: :magenta })
+  }
 }

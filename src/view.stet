@@ -1,8 +1,9 @@
 // What's on every screen, and the keys that work everywhere.
 import extra/term_ui as ui
 import extra/tui { Style }
-import ./app { App }
+import ./app { App, Screen }
 import ./branches_view
+import ./pairings_view
 
 pub fn show(edit app: App) {
   ui.intercept_keys(_ => {
@@ -10,7 +11,12 @@ pub fn show(edit app: App) {
     false
   })
 
-  branches_view.show(edit app)
+  screen_titles(edit app)
+  match app.screen {
+    :pairings => pairings_view.show(edit app)
+    :branches => branches_view.show(edit app)
+  }
+
   if ui.is_pressed(:char('u'), help: "undo") { app.undo() }
   if ui.is_pressed(:char('q'), help: "quit") { ui.quit() }
 
@@ -21,4 +27,21 @@ pub fn show(edit app: App) {
   }
 
   ui.key_help()
+}
+
+fn screen_titles(edit app: App) {
+  ui.row(
+    gap: 1,
+    () => for screen in Screen.all {
+      is_current = screen == app.screen
+      title = if is_current {
+        "[{screen.key} {screen.title}]"
+      } else {
+        " {screen.key} {screen.title} "
+      }
+
+      ui.label(title, style: Style { bold: is_current, dim: not is_current })
+      if ui.is_pressed(:char(screen.key)) { app.screen = screen }
+    },
+  )
 }

@@ -27,8 +27,8 @@ test "branches are carried, discarded, put back and undone" {
   expect user.press("").count("+   ▸ Reefs") == 2 and user.press("").contains("x   ▸ Junk")
   expect user.press("b").contains("·   ▸ Junk")
   expect user.press("u").contains("x   ▸ Junk")
-  expect user.press("C").contains("0 waiting, 0 disputed, 3 kept, 0 merged, 1 discarded")
-  expect user.press("C").contains("That changes nothing.")
+  expect user.press("a").contains("0 waiting, 0 disputed, 3 kept, 0 merged, 1 discarded")
+  expect user.press("a").contains("That changes nothing.")
 }
 
 test "a branch is carried into the folder that's selected in the combined tree" {
@@ -40,7 +40,7 @@ test "a branch is carried into the folder that's selected in the combined tree" 
 
 test "n finds each link that's waiting, and its duplicates are named" {
   var user = Driver.new("A[ B[ a ] ] b", "X[ a ]")
-  screen = user.press("n")
+  screen = user.press("2n")
   expect screen.contains("https://a.test") and screen.contains("1 duplicate: R / X")
   expect user.press("n").contains("https://b.test")
   expect user.press("cn").contains("https://a.test")
@@ -53,4 +53,30 @@ test "the focus stays when the screen gets wide enough for three columns" {
   user.session.resize((140, 30))
   expect user.press("").lines().any(line => line.contains("Left") and line.contains("Combined"))
   expect user.session.focused_name() == "combined"
+}
+
+test "a proposed pair is joined only once it's accepted" {
+  var user = Driver.new("Reefs[ a b c ]", "Coral[ a b d ]")
+  screen = user.press("")
+  expect screen.contains("[ ] Reefs") and screen.contains("2 of 4")
+  expect screen.count("= a") == 2 and not screen.contains("= d")
+  expect user.press("2a").contains("4 disputed")
+  expect user.press("1\r").contains("[x] Reefs (name kept)")
+  expect user.press("s").contains("Coral (name kept)")
+  expect user.press("2").count("▸ Coral") == 2 and user.press("").contains("4 kept, 2 merged")
+  expect user.press("1 ").contains("4 disputed")
+}
+
+test "folders can be paired by hand, and accepting all leaves those alone" {
+  var user = Driver.new("A[ a ] B[ b ]", "X[ x ] Y[ a ] Z[ b ]")
+  expect user.press("2p").contains("Select a folder below the top of each collection.")
+  expect user.press("{down}\t{down}p").contains("Paired with L / A")
+  screen = user.press("1a")
+  expect screen.contains("[ ] A") and screen.contains("[x] B")
+  expect user.press("\r").contains("already in a pair")
+}
+
+test "it says so if there's no pair to propose" {
+  var user = Driver.new("A[ a ]", "A[ b ]")
+  expect user.press("1\ras").contains("No two folders")
 }
