@@ -9,6 +9,7 @@ import ./sources { Id, Side, Sources }
 pub table Screen | title: Str | key: Char {
   pairings       | "Pairings" | '1'
   branches       | "Branches" | '2'
+  disputes       | "Disputes" | '3'
 }
 
 pub table Pane | title: Str {
@@ -22,6 +23,8 @@ pub data App {
   screen: Screen,
   proposals: Frozen<List<Proposal>>,
   selected_proposal: Size = 0,
+  selected_dispute: Size = 0,
+  selected_home: Size = 0,  // of that dispute's copies
   outlines: List<Outline>,  // by pane
   notice: Text = "",        // what the latest key did, if that isn't plain to see
 }
@@ -79,7 +82,47 @@ pub fn App.undo(edit self) {
   @show_combined()
 }
 
-fn App.show_combined(edit self) { @outline(:combined).replace_rows(@merge.combined.rows) }
+fn App.show_combined(edit self) {
+  @outline(:combined).replace_rows(@merge.combined.rows)
+  @select_dispute(min(@selected_dispute, max(@merge.combined.disputes.size - 1, 0)))
+}
+
+// It starts at the home that was picked, if there's one.
+pub fn App.select_dispute(edit self, at: Size) {
+  @selected_dispute = at
+  dispute = @merge.combined.disputes.get(at) else return
+  @selected_home = dispute.copies.find_where(id => @merge.combined.fates[id] is :kept) else 0
+}
+
+// Keeps this copy, and goes on to the next dispute that's open.
+pub fn App.pick(edit self, link: Id) {
+  @decide([:pick(link)])
+  disputes = @merge.combined.disputes
+  for step in 0..disputes.size {
+    at = (@selected_dispute + step) % disputes.size
+    if disputes[at].is_open { return @select_dispute(at) }
+  }
+}
+
+// Settles each open dispute in which that collection's copies agree on a home.
+pub fn App.settle_rest(edit self, side: Side) {
+  trees = @merge.trees.value
+  var picks = List<Decision>(), left_open = 0
+  for dispute in @merge.combined.disputes {
+    if not dispute.is_open { continue }
+    own = dispute.copies.filter(id => trees.side(id) == side)
+    if Set.of(own.map(id => @merge.chosen.home(trees, id))).size == 1 {
+      picks.push(:pick(own[0]))
+    } else {
+      left_open += 1
+    }
+  }
+
+  @decide(picks)
+  if left_open > 0 {
+    @notice = "{left_open} still disputed, for lack of a single home on the {side.name}."
+  }
+}
 
 // Selects the next link that's waiting, going round to the top.
 pub fn App.go_to_waiting(edit self, pane: Pane) {

@@ -62,6 +62,7 @@ fn source_keys(edit app: App, pane: Pane) {
     app.toggle_pair(app.selected(:left), app.selected(:right))
   }
 
+  if app.merge.trees.is_link(id) and ui.is_pressed(:char('k')) { app.pick(id) }
   if ui.is_pressed(:char('n'), help: "next waiting") { app.go_to_waiting(pane) }
 }
 

@@ -3,6 +3,7 @@ import extra/term_ui as ui
 import extra/tui { Style }
 import ./app { App, Screen }
 import ./branches_view
+import ./disputes_view
 import ./pairings_view
 
 pub fn show(edit app: App) {
@@ -15,6 +16,7 @@ pub fn show(edit app: App) {
   match app.screen {
     :pairings => pairings_view.show(edit app)
     :branches => branches_view.show(edit app)
+    :disputes => disputes_view.show(edit app)
   }
 
   if ui.is_pressed(:char('u'), help: "undo") { app.undo() }

@@ -80,3 +80,33 @@ test "it says so if there's no pair to propose" {
   var user = Driver.new("A[ a ]", "A[ b ]")
   expect user.press("1\ras").contains("No two folders")
 }
+
+fn Driver.home_of(self, path: Str) -> Text? {
+  merge = @app.merge
+  merge.home_path(try merge.kept_copy(samples.find(merge.trees.value, path)))
+}
+
+test "each dispute is given a home in turn, which can be changed" {
+  var user = Driver.new("A[ a b c d ] B[ a e f ]", "X[ a x y ] Y[ b z w ]")
+  expect user.press("3").contains("None.")
+  expect user.press("2a3").contains("Home 1 of 3")
+  expect user.press("{right}{right}").contains("▶ X")
+  expect user.press("\r").contains("Home 2 of 2") and user.home_of("L/A/a") == "Combined / X"
+  expect user.press("\r").contains("0 disputed") and user.home_of("L/A/b") == "Combined / A"
+  expect user.press("{right}\r").contains("▶ Y") and user.home_of("L/A/b") == "Combined / Y"
+  expect user.press("x").contains("2 discarded") and user.home_of("L/A/b") is none
+}
+
+test "the rest go to one side only where it has a single home" {
+  var user = Driver.new("A[ a b c d ] B[ a e f ]", "X[ a x y ] Y[ b z w ]")
+  expect user.press("a3l").contains("1 still disputed")
+  expect user.home_of("L/A/a") is none and user.home_of("L/A/b") == "Combined / A"
+  expect user.press("r").contains("0 disputed")
+  expect user.home_of("L/A/a") == "Combined / X" and user.home_of("L/A/b") == "Combined / A"
+}
+
+test "k keeps the selected copy in place of its duplicates" {
+  var user = Driver.new("a", "a")
+  expect user.press("a\t{down}").contains("Merged with its duplicate")
+  expect user.press("k").contains("Kept in Combined")
+}
