@@ -18,6 +18,8 @@ pub table Pane | title: Str {
   combined     | "Combined"
 }
 
+pub type Dialog = write | quit
+
 pub data App {
   merge: Merge,
   screen: Screen,
@@ -26,7 +28,10 @@ pub data App {
   selected_dispute: Size = 0,
   selected_home: Size = 0,  // of that dispute's copies
   outlines: List<Outline>,  // by pane
-  notice: Text = "",        // what the latest key did, if that isn't plain to see
+  dialog: Dialog? = none,
+  wants_to_write: Bool = false,  // She has confirmed it, and main hasn't yet tried.
+  is_written: Bool = false,
+  notice: Text = "",  // what the latest key did, if that isn't plain to see
 }
 
 pub fn App.new(take trees: Sources) -> App {
@@ -97,6 +102,10 @@ pub fn App.select_dispute(edit self, at: Size) {
 // Keeps this copy, and goes on to the next dispute that's open.
 pub fn App.pick(edit self, link: Id) {
   @decide([:pick(link)])
+  @go_to_open_dispute()
+}
+
+fn App.go_to_open_dispute(edit self) {
   disputes = @merge.combined.disputes
   for step in 0..disputes.size {
     at = (@selected_dispute + step) % disputes.size
@@ -133,5 +142,20 @@ pub fn App.go_to_waiting(edit self, pane: Pane) {
     @outline(pane).go_to(id)
   } else {
     @notice = "No link is waiting on this side."
+  }
+}
+
+// Asks her to confirm, or else shows her what's still to be decided.
+pub fn App.ask_to_write(edit self) {
+  tally = @merge.combined.tally
+  if tally.waiting > 0 {
+    @screen = :branches
+    @notice = "First carry or discard what's waiting: {tally.waiting.with_noun("link", "links")}."
+  } else if tally.disputed > 0 {
+    @screen = :disputes
+    @go_to_open_dispute()
+    @notice = "First pick a home for each disputed link."
+  } else {
+    @dialog = :write
   }
 }

@@ -1,6 +1,6 @@
-// bookmerge LEFT RIGHT
+// bookmerge LEFT RIGHT OUT
 //
-// Shows two bookmark collections side by side.
+// Merges two bookmark collections on the terminal, and writes the results in the new folder OUT.
 import cli
 import io
 import screen_io { ScreenIo }
@@ -9,6 +9,8 @@ import extra/term_ui as ui
 import ./address
 import ./app { App }
 import ./bookmarks { Entry }
+import ./output
+import ./results { Results }
 import ./sources { Sources }
 import ./view
 
@@ -16,9 +18,10 @@ import ./view
 data Options {
   left: cli.File,   // one collection
   right: cli.File,  // the other
+  out: cli.File,    // a folder to create, for the combined collection and the record
 }
 
-Options is cli.Cli { left as "LEFT", right as "RIGHT" }
+Options is cli.Cli { left as "LEFT", right as "RIGHT", out as "OUT" }
 
 // How long the program has to finish after a signal such as SIGTERM.
 const time_to_stop = 5s
@@ -32,11 +35,25 @@ fn load(file: cli.File) -> List<Entry> {
   }
 }
 
+// After a failure she stays in the program, so that she can mend the cause and try again.
+fn write_results(edit app: App, out: Path) {
+  app.wants_to_write = false
+  finished = Results.of_merge(app.merge) else panic("she's only asked once all is decided")
+  output.save(out, finished) catch e {
+    app.notice = "Couldn't write: {e.operator_message()}. Press w to try again."
+    return
+  }
+
+  app.is_written = true
+  ui.quit()
+}
+
 // Takes over the terminal, runs the view until it ends, and then puts the terminal back.
-fn run_on_screen(edit app: App) -> ui.Ending {
+fn run_on_screen(edit app: App, out: Path) -> ui.Ending {
   (ending, received) = terminal.full_screen(time_to_stop, screen => with ScreenIo = screen.io() {
     ui.run(edit app, (edit draft, edit provider) => with ui.View = edit provider {
       view.show(edit draft)
+      if draft.wants_to_write { write_results(edit draft, out) }
     })
   }) catch e {
     fail Failure { message: "can't use the terminal: {e}" }
@@ -51,7 +68,22 @@ fn run(options: Options) -> u8 {
   (left, right) = (options.left, options.right)
   var app =
     App.new(Sources.new(left.text(), load(left), right.text(), load(right), address.usual_tracking))
-  match run_on_screen(edit app) {
+  output.rehearse(options.out.path()) catch e {
+    fail Failure { message: "can't create the folder {options.out}: {e.reason}" }
+  }
+
+  ending = run_on_screen(edit app, options.out.path())
+  if app.is_written {
+    tally = app.merge.combined.tally
+    Console.print("{tally.kept} kept in {options.out.text()}/{results.collection_name}")
+    Console.print(
+      "{tally.merged} merged and {tally.discarded} discarded, as listed in {options.out.text()}/{results.record_name}"
+    )
+  } else {
+    Log.line("bookmerge: the merge wasn't finished")
+  }
+
+  match ending {
     :quit => 0
     :interrupted => 130  // as a shell reports Ctrl-C
   }

@@ -1,6 +1,8 @@
 // These tests run the real main on a simulated machine.
 import extra/tui
-import server/scenarios { HostProcess, becomes_true, run_command, start_command, write_file }
+import server/scenarios {
+  HostProcess, becomes_true, run_command, start_command, write_file, read_file, remove_file,
+}
 
 const left_file = """
   <DL><DT><H3>Reefs</H3><DL>
@@ -37,11 +39,11 @@ fn press(app: HostProcess, keys: Str, expected: Str) {
 
 test "both collections are shown" with scenarios {
   with_files(() => {
-    app = start_command("a.html b.html", has_terminal: true)
+    app = start_command("a.html b.html out", has_terminal: true)
     press(app, "", "Reefs")
     expect screen(app).contains("Coral")
     app.type_text("q")
-    expect app.wait_for_exit(1s) == 0
+    expect app.wait_for_exit(1s) == 0 and read_file("out/bookmarks.html") is none
   })
 }
 
@@ -53,8 +55,73 @@ fn expect_refusal(arguments: Str, message: Str) {
 test "it says why it can't start" with scenarios {
   with_files(() => {
     write_file("cut.html", "<DL><DT><A HREF=a>")
-    expect_refusal("a.html gone.html", "gone.html")
-    expect_refusal("cut.html b.html", "cut.html: it ends in the middle of a list")
-    expect_refusal("a.html b.html", "can't use the terminal")
+    expect_refusal("a.html gone.html out", "gone.html")
+    expect_refusal("cut.html b.html out", "cut.html: it ends in the middle of a list")
+    expect_refusal("a.html b.html a.html", "can't create the folder a.html")
+    expect_refusal("a.html b.html no/out", "can't create the folder no/out")
+    expect_refusal("a.html b.html out", "can't use the terminal")
+  })
+}
+
+fn start_and_decide() -> HostProcess {
+  app = start_command("a.html b.html out", has_terminal: true)
+  press(app, "", "Proposed pairs")
+  press(app, "a2aw", "and finish?")
+  app
+}
+
+fn has_results() -> Bool {
+  read_file("out/bookmarks.html") is some(collection)
+    and collection.ends_with("Atlas</A>\n    </DL><p>\n</DL><p>\n")
+    and read_file("out/discarded.txt") is some(record)
+    and record.contains("Address: https://a.test?utm_source=mail")
+}
+
+test "a merge is written, and isn't replaced by the next" with scenarios {
+  with_files(() => {
+    app = start_and_decide()
+    app.type_text("y")
+    expect app.wait_for_exit(5s) == 0 and has_results()
+    expect screen(app).contains("1 kept in out/bookmarks.html")
+    expect read_file("a.html") == left_file and read_file("b.html") == right_file
+    expect_refusal("a.html b.html out", "can't create the folder out")
+  })
+}
+
+test "a write that fails can be tried again" with scenarios {
+  with_files(() => {
+    app = start_and_decide()
+    write_file("out", "someone else's")
+    press(app, "y", "Couldn't write")
+    expect read_file("out") == "someone else's"
+    remove_file("out")
+    app.type_text("wy")
+    expect app.wait_for_exit(5s) == 0 and has_results()
+  })
+}
+
+test "of two merges into one folder, only one is written" with scenarios {
+  with_files(() => {
+    apps = [start_and_decide(), start_and_decide()]
+    for app in apps { app.type_text("y") }
+    expect becomes_true(5s, () => {
+      apps.count(app => screen(app).contains("1 kept in out")) == 1
+        and apps.count(app => screen(app).contains("Couldn't write")) == 1
+    })
+
+    expect has_results()
+  })
+}
+
+test "whatever fails during the write, both files are there or neither is" with scenarios {
+  with_files(() => {
+    app = start_and_decide()
+    simulate(() => {
+      app.type_text("y")
+      scenarios.wait(1m)
+    })
+
+    is_absent = read_file("out/bookmarks.html") is none and read_file("out/discarded.txt") is none
+    expect has_results() or (is_absent and not screen(app).contains("1 kept in out"))
   })
 }

@@ -20,14 +20,52 @@ pub fn show(edit app: App) {
   }
 
   if ui.is_pressed(:char('u'), help: "undo") { app.undo() }
-  if ui.is_pressed(:char('q'), help: "quit") { ui.quit() }
+  if ui.is_pressed(:char('w'), help: "write") { app.ask_to_write() }
+  if ui.is_pressed(:char('q'), help: "quit") {
+    if app.merge.has_decisions() { app.dialog = :quit } else { ui.quit() }
+  }
+
+  // In the dialog, a second Ctrl-C ends the program as usual.
+  if app.merge.has_decisions() and app.dialog != :quit and ui.is_pressed(:char('c'), mods: :ctrl) {
+    app.dialog = :quit
+  }
 
   if app.notice.is_empty() {
     ui.label("{app.merge.combined.tally}", style: Style { bold: true })
   } else {
-    ui.label(app.notice, style: Style { color: :yellow, bold: true })
+    ui.text(app.notice, style: Style { color: :yellow, bold: true })
   }
 
+  ui.key_help()
+  if app.dialog is some(dialog) {
+    match dialog {
+      :write => write_dialog(edit app)
+      :quit => quit_dialog(edit app)
+    }
+  }
+}
+
+fn write_dialog(edit app: App) {
+  tally = app.merge.combined.tally
+  ui.dialog("write", "Write the collection and finish?", gap: 1, () => {
+    ui.text(
+      "{tally.kept} kept, {tally.merged} merged, {tally.discarded} discarded. The record lists each link that isn't kept."
+    )
+    if ui.is_pressed(:char('y'), help: "write") { (app.dialog, app.wants_to_write) = (none, true) }
+    go_back_keys(edit app)
+  })
+}
+
+fn quit_dialog(edit app: App) {
+  ui.dialog("quit", "Quit without writing?", gap: 1, () => {
+    ui.text("Your decisions will be lost. Both original files stay as they are.")
+    if ui.is_pressed(:char('y'), help: "quit") { ui.quit() }
+    go_back_keys(edit app)
+  })
+}
+
+fn go_back_keys(edit app: App) {
+  if ui.is_pressed(:char('n'), help: "go back") or ui.is_pressed(:escape) { app.dialog = none }
   ui.key_help()
 }
 

@@ -110,3 +110,22 @@ test "k keeps the selected copy in place of its duplicates" {
   expect user.press("a\t{down}").contains("Merged with its duplicate")
   expect user.press("k").contains("Kept in Combined")
 }
+
+test "w leads to whatever is undecided, and then asks" {
+  var user = Driver.new("A[ a b ]", "X[ a c ]")
+  expect user.press("3w").contains("what's waiting: 4 links") and user.app.screen == :branches
+  expect user.press("aw").contains("First pick a home") and user.app.screen == :disputes
+  expect user.press("\rw").contains("3 kept, 1 merged, 0 discarded. The record")
+  expect not user.press("n").contains("The record") and not user.app.wants_to_write
+  _ = user.press("wy")
+  expect user.app.wants_to_write
+}
+
+test "decisions aren't thrown away by one key" {
+  var user = Driver.new("a", "b")
+  key = each("q", "\x03")
+  expect user.press("c{key}").contains("Quit without writing?") and not user.session.has_quit()
+  expect user.press("n").contains("1 kept") and not user.session.has_quit()
+  _ = user.press(key + each("y", "\x03"))
+  expect user.session.has_quit()
+}
