@@ -18,7 +18,7 @@ pub table Pane | title: Str {
   combined     | "Combined"
 }
 
-pub type Dialog = write | quit
+pub type Dialog = write | quit | help
 
 pub data App {
   merge: Merge,

@@ -16,12 +16,32 @@ import ./view
 
 // Combines two bookmark files, as browsers export them in HTML, into one.
 data Options {
-  left: cli.File,   // one collection
-  right: cli.File,  // the other
-  out: cli.File,    // a folder to create, for the combined collection and the record
+  left: cli.File,            // one collection
+  right: cli.File,           // the other
+  out: cli.File,             // a folder to create, for the combined collection and the record
+  tracking: List<Name>,      // also ignore this parameter when comparing addresses
+  not_tracking: List<Name>,  // don't ignore this parameter, though it's on the built-in list
 }
 
-Options is cli.Cli { left as "LEFT", right as "RIGHT", out as "OUT" }
+type Name = Text
+  where not it.is_empty() and it.find_in(separators) is none,
+    "must be one parameter's name, such as ref"
+
+const separators = ascii_set("?&;=#, ")
+
+Options is cli.Cli {
+  left as "LEFT",
+  right as "RIGHT",
+  out as "OUT",
+  tracking as "--tracking NAME",
+  not_tracking as "--not-tracking NAME"
+}
+
+fn Options.tracking_list(self) -> List<Text> {
+  var names = copy address.usual_tracking
+  for name in @tracking { names.push_unique(name) }
+  names.filter(name => not @not_tracking.any(excepted => excepted == name))
+}
 
 // How long the program has to finish after a signal such as SIGTERM.
 const time_to_stop = 5s
@@ -40,7 +60,7 @@ fn write_results(edit app: App, out: Path) {
   app.wants_to_write = false
   finished = Results.of_merge(app.merge) else panic("she's only asked once all is decided")
   output.save(out, finished) catch e {
-    app.notice = "Couldn't write: {e.operator_message()}. Press w to try again."
+    app.notice = "Couldn't write the folder: {e.reason}. Press w to try again."
     return
   }
 
@@ -66,8 +86,9 @@ fn run_on_screen(edit app: App, out: Path) -> ui.Ending {
 
 fn run(options: Options) -> u8 {
   (left, right) = (options.left, options.right)
-  var app =
-    App.new(Sources.new(left.text(), load(left), right.text(), load(right), address.usual_tracking))
+  var app = App.new(
+    Sources.new(left.text(), load(left), right.text(), load(right), options.tracking_list())
+  )
   output.rehearse(options.out.path()) catch e {
     fail Failure { message: "can't create the folder {options.out}: {e.reason}" }
   }

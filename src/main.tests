@@ -125,3 +125,23 @@ test "whatever fails during the write, both files are there or neither is" with 
     expect has_results() or (is_absent and not screen(app).contains("1 kept in out"))
   })
 }
+
+// The tally after everything is carried.
+fn expect_tally(options: Str, tally: Str) {
+  app = start_command("a.html b.html out {options}", has_terminal: true)
+  press(app, "", "waiting")
+  press(app, "a2a", tally)
+  app.type_text("qy")
+  expect app.wait_for_exit(1s) == 0
+}
+
+test "the command line changes which parameters are tracking" with scenarios {
+  with_files(() => {
+    expect_tally("", "1 kept, 1 merged")
+    expect_tally("--not-tracking utm_source", "2 kept, 0 merged")
+    write_file("b.html", right_file.replace("utm_source", "ref"))
+    expect_tally("", "2 kept, 0 merged")
+    expect_tally("--tracking from --tracking ref", "1 kept, 1 merged")
+    expect run_command("a.html b.html out --tracking ref,from").exit_code == 2
+  })
+}

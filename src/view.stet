@@ -4,6 +4,7 @@ import extra/tui { Style }
 import ./app { App, Screen }
 import ./branches_view
 import ./disputes_view
+import ./help_view
 import ./pairings_view
 
 pub fn show(edit app: App) {
@@ -30,17 +31,17 @@ pub fn show(edit app: App) {
     app.dialog = :quit
   }
 
-  if app.notice.is_empty() {
-    ui.label("{app.merge.combined.tally}", style: Style { bold: true })
-  } else {
+  ui.label("{app.merge.combined.tally}", style: Style { bold: true })
+  ui.column(height: :fixed(2), () => {
+    if app.notice.is_empty() { return ui.key_help() }
     ui.text(app.notice, style: Style { color: :yellow, bold: true })
-  }
+  })
 
-  ui.key_help()
   if app.dialog is some(dialog) {
     match dialog {
       :write => write_dialog(edit app)
       :quit => quit_dialog(edit app)
+      :help => help_view.show(edit app)
     }
   }
 }
@@ -70,9 +71,8 @@ fn go_back_keys(edit app: App) {
 }
 
 fn screen_titles(edit app: App) {
-  ui.row(
-    gap: 1,
-    () => for screen in Screen.all {
+  ui.row(gap: 1, () => {
+    for screen in Screen.all {
       is_current = screen == app.screen
       title = if is_current {
         "[{screen.key} {screen.title}]"
@@ -82,6 +82,10 @@ fn screen_titles(edit app: App) {
 
       ui.label(title, style: Style { bold: is_current, dim: not is_current })
       if ui.is_pressed(:char(screen.key)) { app.screen = screen }
-    },
-  )
+    }
+
+    ui.spacer()
+    ui.label("? help", style: Style { dim: true })
+    if ui.is_pressed(:char('?')) { app.dialog = :help }
+  })
 }

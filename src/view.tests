@@ -129,3 +129,30 @@ test "decisions aren't thrown away by one key" {
   _ = user.press(key + each("y", "\x03"))
   expect user.session.has_quit()
 }
+
+test "the help lists the keys and the tracking parameters" {
+  var user = Driver.new("a", "b")
+  expect user.press("?").contains("put it back")
+  expect user.press("\x1b[F").contains("utm_source")
+  expect not user.press("\x1b").contains("utm_source")
+}
+
+test "no keys break the screen, whatever its size" (
+  left: [u8; 10],
+  other: [u8; 10],
+  size: (u8, u8),
+  presses: [u8; 30],
+) {
+  var user = Driver.new(samples.generated(left), samples.generated(other))
+  user.session.resize((size.0 + 1, size.1 % 40 + 1))
+  _ = user.press("")
+  for choice in presses {
+    events = user.session.active_events()
+    user.session.send_event(events[choice % events.size])
+    _ = user.press("")
+    if user.app.wants_to_write {
+      expect user.app.merge.is_finished()
+      user.app.wants_to_write = false
+    }
+  }
+}
