@@ -16,3 +16,41 @@
 4. Two folders are proposed as a pair only when each is the other's best match, and they're joined
    only when I say so.
 5. My original files are never changed, and I never get a collection without its record.
+
+## Other rules
+Addresses
+- Only http, https, ftp and file addresses lose trailing slashes and tracking parameters. Others,
+  such as bookmarklets, are compared exactly, and a blank address has no duplicates.
+- Case, `www.`, the scheme, the fragment and the order of parameters all count. Empty parameters
+  don't. A tracking parameter that has a `;` counts, since it may hide another.
+- Duplicates within one collection are merged too.
+- The kept copy has its own title and its address as written. It gains its duplicates' notes and
+  tags, and any attribute that it lacks. Of copies in one folder the first is kept, unless `k` picks
+  another.
+
+Pairs
+- A match is scored by the addresses in both folders, over those in either, counting subfolders. A
+  tie goes to the same score without subfolders.
+- More than half of each folder's addresses have to be in the other.
+- The two tops are always joined. Folders that merely have the same name aren't, but `p` pairs any
+  two by hand.
+- A pair sits where its left folder is, and has that name until it's swapped.
+
+Branches and disputes
+- A carried branch keeps its path, unless `i` carries it into another folder. A step that would put
+  a folder inside itself is refused.
+- Carrying a paired folder carries its partner too. Discarding affects only the selected branch, so
+  a duplicate elsewhere stays.
+- Carrying a branch leaves alone what was discarded inside it, unless that's all of it.
+- A dispute opens again if another copy is carried to another folder after the pick. If the picked
+  copy is discarded or put back, the others compete again.
+- `l` and `r` settle only the disputes in which that side's copies have a single home.
+- A folder that ends up with nothing is left out and listed in the record, unless it was carried as
+  an empty one. Separator lines are dropped.
+
+Files
+- A file that isn't UTF-8, or that ends in the middle of a list, is refused.
+- The output folder mustn't exist yet, and the one above it must. That's checked at the start. Only
+  its owner can read it.
+- The exit code is 0 after a write or a quit, 1 if it can't start, 2 for a wrong command line and
+  130 after Ctrl-C. Once there are decisions, `q` and Ctrl-C ask first.
