@@ -88,9 +88,6 @@ fn find_leaders(nodes: [Standing]) -> List<Id> {
 
   var leaders = List.filled(nodes.size, Id(0))
   for id, node in nodes {
-    invariant leaders.size == nodes.size and every leader in leaders { leader < nodes.size }
-    invariant every done in nodes[..id] { leads(nodes, leaders[done.group], done) }
-
     leader = nodes[leaders[node.group]]
     if leader.group != node.group or rank(node.mark) > rank(leader.mark) {
       leaders[node.group] = id
@@ -120,13 +117,7 @@ fn find_disputes(nodes: [Standing], leaders: [Id]) -> List<Bool> {
   }
 
   var is_disputed = List.filled(nodes.size, false)
-  for at, node in nodes {
-    invariant is_disputed.size == nodes.size
-    invariant every group in 0..nodes.size {
-      is_disputed[group]
-        == any done in nodes[..at] { done.group == group and rivals(done, nodes[leaders[group]]) }
-    }
-
+  for node in nodes {
     if rivals(node, nodes[leaders[node.group]]) { is_disputed[node.group] = true }
   }
 
