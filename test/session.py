@@ -71,6 +71,7 @@ class Screen:
     def __init__(self):
         self.cells, self.row, self.column, self.pending = {}, 1, 1, ""
         self.decoder = codecs.getincrementaldecoder("utf-8")()
+        self.printed = None  # the plain text that comes after the full screen has closed
 
     def feed(self, data):
         text = self.pending + self.decoder.decode(data)
@@ -79,16 +80,20 @@ class Screen:
         for numbers, command, char in re.findall(r"\x1b\[([^@-~]*)([@-~])|(.)", text):
             if command == "H":
                 self.row, self.column = map(int, (numbers or "1;1").split(";"))
-            elif numbers + command == "?1049l":  # back to the shell's screen
-                self.cells, self.row, self.column = {}, 1, 1
+            elif numbers + command == "?1049l":
+                self.printed = ""
             elif command == "K":
                 for column in range(1 if numbers == "2" else self.column, COLUMNS + 1):
                     self.cells.pop((self.row, column), None)
+            elif self.printed is not None:
+                self.printed += char
             elif char:
                 self.cells[self.row, self.column] = char
                 self.column += 1
 
     def text(self):
+        if self.printed is not None:
+            return self.printed
         return "\n".join("".join(self.cells.get((row, column), " ")
                                  for column in range(1, COLUMNS + 1)) for row in range(1, ROWS + 1))
 
