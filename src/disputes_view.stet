@@ -75,10 +75,7 @@ fn homes(merge: Merge, copies: [Id], selected: Size) {
         sign = if is_selected { "▶" } else { " " }
         ui.label("{sign} {home_name(merge, id)}", style: Style { bold: true, color: border.color })
         ui.label(merge.home_path(id), style: Style { dim: true })
-        ui.label(
-          "from {merge.trees.nodes[merge.trees.top(merge.trees.side(id))].entry.title}",
-          style: Style { dim: true },
-        )
+        ui.label("from {merge.trees.folder_path(id)}", style: Style { dim: true })
         ui.label(entry.label())
         if entry.address is some(address) { ui.text(address) }
       })
