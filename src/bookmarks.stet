@@ -48,10 +48,12 @@ type Reader {
 // Fails with a Problem. A damaged file is refused, since reading a part of it would lose links.
 pub fn read(file: [u8]) -> List<Entry> {
   source = file.utf8() else fail Problem.not_utf8
-  var reader = Reader {}
-  for token in html.tokenizer(source) {
+  var reader = Reader {}, tokens = html.tokenizer(source)
+  loop {
+    start = tokens.position
+    token = tokens.next() else break
     match token {
-      :start(tag) => reader.open(tag)
+      :start(tag) => reader.open(reread(source[start..tokens.position]) else tag)
       :end(name) => reader.close(name)
       :text(text) => reader.add_text(text)
       :comment(_) => {}
@@ -64,6 +66,28 @@ pub fn read(file: [u8]) -> List<Entry> {
   // A note has no end tag, so it has run on into the next line's indentation.
   for edit entry in reader.entries { entry.note = entry.note.trim() }
   reader.entries
+}
+
+// Browsers export an address with its `&` unescaped, and HTML lets some references leave out their
+// `;`, so the tokenizer takes `&reg_id=5` for `®_id=5`. This reads a tag again with each such `&`
+// escaped, and returns none if it has none.
+fn reread(markup: Str) -> html.Tag? {
+  var escaped = "", done = 0
+  for at, byte in markup.bytes {
+    if byte == '&' and is_unended_reference(markup.bytes[at + 1..]) {
+      escaped.add("{markup[done..at]}&amp;")
+      done = at + 1
+    }
+  }
+
+  if done == 0 { return none }
+  [:start(tag)] = html.tokens(escaped + markup[done..]) else panic("it's still one tag")
+  tag
+}
+
+fn is_unended_reference(after_ampersand: [u8]) -> Bool {
+  html.parse_reference(after_ampersand, true) is some((_, size))
+    and after_ampersand[size - 1] != ';'
 }
 
 fn Reader.open(edit self, tag: html.Tag) {

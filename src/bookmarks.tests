@@ -52,6 +52,48 @@ test "a link with no address is still a link" {
   expect read("<DL><DT><A>Lost</A></DL>") == [Entry { depth: 0, title: "Lost", address: "" }]
 }
 
+// Files from elsewhere have an address as it is, or with only some of its characters escaped.
+fn address_read_from(written: Str) -> Text? {
+  read("<DL><DT><A HREF=\"{written}\">A &amp; B</A></DL>")[0].address
+}
+
+test "a bare & in an address isn't taken for the start of a character" {
+  rest = each("reg_id=5", "amp_js_v=1", "copy", "not[]=1", "times.max=2", "para-1", "lt&gt", "#12")
+  address = "https://a.test/?utm_source=x&{rest}"
+  expect address_read_from(address) == address
+}
+
+test "a reference that has its semicolon is decoded, even beside a bare &" {
+  expect address_read_from("?a=&quot;&eacute;&#39;&amp;reg_id=1&reg_id=2&amp;amp;")
+    == `?a="é'&reg_id=1&reg_id=2&amp;`
+}
+
+test "a bare & stays in any attribute, however it's quoted" {
+  expect read("\u{feff}<DL>é<A HREF=?a&reg TAGS='é&copy'>&copy 2020</A></DL>")
+    == [Entry { depth: 0, title: "© 2020", address: "?a&reg", attributes: [("tags", "é&copy")] }]
+}
+
+test "a bare & stays whatever markup comes before its tag" {
+  before =
+    each("</>", "<svg><![CDATA[]]>", "<!-- &reg -->", "<title a=&reg></title>", "<p&reg>", "<")
+  expect read("<DL>{before}<A HREF=?a&reg>x</A></DL>").map(entry => entry.address) == ["?a&reg"]
+}
+
+test "an address is read the same whichever of its & are escaped" (drawn: List<(u8, u8, Bool)>) {
+  names = [
+    "id", "amp", "AMP", "lt", "quot", "copy", "reg", "not", "sect", "eacute", "#38", "#x26", "",
+  ]
+  endings = ["", "=1", "_id=1", "ion=1", "[]=1", "-1", ".x", "%20", "/", "é", "#top"]
+  var address = "https://a.test/?utm_source=x", written = copy address
+  for (name, ending, is_escaped) in drawn {
+    parameter = "{names[name % names.size]}{endings[ending % endings.size]}"
+    address.add("&{parameter}")
+    written.add("{if is_escaped { "&amp;" } else { "&" }}{parameter}")
+  }
+
+  expect address_read_from(written) == address
+}
+
 test "other files are refused" {
   expect read(each("", `{"roots": {}}`, "<a href=x>x</a>")) fails :not_bookmarks
   expect read([0xff, 0xfe]) fails :not_utf8

@@ -135,6 +135,19 @@ fn expect_tally(options: Str, tally: Str) {
   expect app.wait_for_exit(1s) == 0
 }
 
+test "addresses that differ after a bare & are both written as they were" with scenarios {
+  with_files(() => {
+    write_file("a.html", `<DL><DT><A HREF="https://a.test/?gclid=1&reg_id=5">Five</A></DL>`)
+    write_file("b.html", `<DL><DT><A HREF="https://a.test/?gclid=1&reg_id=6">Six</A></DL>`)
+    app = start_command("a.html b.html out", has_terminal: true)
+    press(app, "", "2 waiting")
+    press(app, "awy", "2 kept in out")
+    collection = read_file("out/bookmarks.html") else ""
+    expect collection.contains(`"https://a.test/?gclid=1&amp;reg_id=5">Five<`)
+    expect collection.contains(`"https://a.test/?gclid=1&amp;reg_id=6">Six<`)
+  })
+}
+
 test "the command line changes which parameters are tracking" with scenarios {
   with_files(() => {
     expect_tally("", "1 kept, 1 merged")
