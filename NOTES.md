@@ -42,8 +42,9 @@ Branches and disputes
 - Carrying a paired folder carries its partner too. Discarding affects only the selected branch, so
   a duplicate elsewhere stays.
 - Carrying a branch leaves alone what was discarded inside it, unless that's all of it.
-- A dispute opens again if another copy is carried to another folder after the pick. If the picked
-  copy is discarded or put back, the others compete again.
+- A dispute opens again if another copy is carried to another folder after the pick. One that's
+  carried to the same folder merges into the picked copy. If the picked copy is discarded or put
+  back, the others compete again, with each other and with any that come later.
 - `l` and `r` settle only the disputes in which that side's copies have a single home.
 - A folder that ends up with nothing is left out and listed in the record, unless it was carried as
   an empty one. Separator lines are dropped.

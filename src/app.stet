@@ -121,7 +121,7 @@ pub fn App.settle_rest(edit self, side: Side) {
     if not dispute.is_open { continue }
     own = dispute.copies.filter(id => trees.side(id) == side)
     if Set.of(own.map(id => @merge.chosen.home(trees, id))).size == 1 {
-      picks.push(:pick(own[0]))
+      picks.push(:pick(own.first_where(id => @merge.chosen.marks[id] is :picked) else own[0]))
     } else {
       left_open += 1
     }

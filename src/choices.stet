@@ -83,10 +83,10 @@ pub fn Choices.apply(edit self, trees: Sources, decision: Decision) {
     }
     :pick(link) => {
       for id in trees.copies(link) {
-        if @marks[id] is :carried { @marks[id] = :yields }
+        if @marks[id].is_carried() { @marks[id] = :yields }
       }
 
-      @marks[link] = :carried
+      @marks[link] = :picked
     }
   }
 }
@@ -105,7 +105,9 @@ fn Choices.pair(edit self, trees: Sources, a: Id, b: Id) {
 fn Choices.carry(edit self, trees: Sources, branch: Id) {
   leaves = trees.leaves_in(branch)
   if trees.is_leaf(branch) or leaves.all(id => @marks[id] is :discarded) {
-    for id in leaves { @marks[id] = :carried }
+    for id in leaves {
+      if @marks[id] is not :picked { @marks[id] = :carried }
+    }
   }
 
   @carry_waiting(leaves)

@@ -29,9 +29,11 @@ test "carrying spares what was discarded inside the branch, unless that's all of
 }
 
 test "a pick makes the other carried copies yield" {
-  expect marks_after([:carry_rest, :pick(8)]) == "ycccc"
-  expect marks_after([:carry_rest, :pick(8), :carry(1)]) == "ycccc"
-  expect marks_after([:discard(2), :pick(8)]) == "dwwcw"
+  expect marks_after([:carry_rest, :pick(8)]) == "yccpc"
+  expect marks_after([:carry_rest, :pick(8), :carry(1)]) == "yccpc"
+  expect marks_after([:carry_rest, :pick(8), :carry(8), :carry(2)]) == "cccpc"
+  expect marks_after([:carry_rest, :pick(8), :pick(2)]) == "pccyc"
+  expect marks_after([:discard(2), :pick(8)]) == "dwwpw"
 }
 
 test "a pair's links share a home, under either name" {

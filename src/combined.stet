@@ -120,7 +120,7 @@ pub fn check_for_rings(trees: Sources, chosen: Choices) {
 fn list_disputes(trees: Sources, standings: [Standing], decided: [Fate]) -> List<Dispute> {
   var disputes = List<Dispute>()
   for _, links in trees.duplicates {
-    copies = links.filter(id => standings[id].mark is :carried | :yields)
+    copies = links.filter(id => standings[id].mark.is_carried())
     if copies.any(id => standings[id].home != standings[copies[0]].home) {
       disputes.push(Dispute { is_open: decided[copies[0]] is :disputed, copies })
     }

@@ -1,9 +1,11 @@
 // What becomes of each link, given what the user has said about it and its duplicates.
 import ./sources { Id }
 
-// What the user has said about a node. One that `yields` was carried, but she then picked another
-// copy of its address.
-pub type Mark = waiting | carried | yields | discarded
+// What the user has said about a node. One that's `picked` is the copy of its address that she
+// chose to keep, and one that `yields` had been carried when she picked another.
+pub type Mark = waiting | carried | picked | yields | discarded
+
+pub fn Mark.is_carried(self) -> Bool { self is :carried | :picked | :yields }
 
 // A node as these rules see it. `home` is the combined folder that it would be kept in.
 pub data Standing { group: Id, mark: Mark, home: Id }
@@ -17,11 +19,10 @@ pub type Fate =
 
 pub fn Fate.is_settled(self) -> Bool { self is not :waiting | :disputed }
 
-// The copies of an address that have the highest rank compete to be kept. Those that yield come
-// back into it if the one that was picked is withdrawn.
+// Unless there's a dispute, the first copy of an address that has the highest rank is kept.
 table rank(mark: Mark) -> Size {
-  :carried               => 2
-  :yields                => 1
+  :picked                => 2
+  :carried or :yields    => 1
   :waiting or :discarded => 0
 }
 
@@ -73,8 +74,12 @@ pub fn decide(nodes: [Standing]) -> List<Fate> {
     match nodes[id].mark {
       :waiting => Fate.waiting
       :discarded => :discarded
-      :carried | :yields if is_disputed[group] => :disputed
-      :carried | :yields => if leaders[group] == id { :kept } else { :merged(leaders[group]) }
+      :carried | :picked | :yields if is_disputed[group] => :disputed
+      :carried | :picked | :yields => if leaders[group] == id {
+        :kept
+      } else {
+        :merged(leaders[group])
+      }
     }
   })
 }
@@ -103,7 +108,7 @@ spec fn leads(nodes: [Standing], leader: Id, node: Standing) -> Bool {
     and rank(nodes[leader].mark) >= rank(node.mark)
 }
 
-// For each group, whether a copy with its leader's rank is in another folder.
+// For each group, whether a copy competes with its leader from another folder.
 fn find_disputes(nodes: [Standing], leaders: [Id]) -> List<Bool> {
   require leaders.size == nodes.size
   proved require every node in nodes {
@@ -124,6 +129,8 @@ fn find_disputes(nodes: [Standing], leaders: [Id]) -> List<Bool> {
   is_disputed
 }
 
+// A copy yields only to a pick, so it competes again once the picked one is withdrawn.
 fn rivals(node: Standing, leader: Standing) -> Bool {
-  node.mark == leader.mark and node.home != leader.home
+  has_yielded = node.mark is :yields and leader.mark is :picked
+  node.mark.is_carried() and not has_yielded and node.home != leader.home
 }

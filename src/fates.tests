@@ -10,7 +10,8 @@ test "copies that meet in one folder merge into the first" {
 test "copies in different folders are disputed until one is picked" {
   expect of_copies([(:carried, 1), (:carried, 2), (:yields, 3)])
     == [:disputed, :disputed, :disputed]
-  expect of_copies([(:yields, 1), (:carried, 2)]) == [:merged(1), :kept]
+  expect of_copies([(:yields, 1), (:picked, 2)]) == [:merged(1), :kept]
+  expect of_copies([(:carried, 1), (:picked, 2)]) == [:disputed, :disputed]
 }
 
 test "a copy that isn't carried disputes nothing" {

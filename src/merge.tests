@@ -53,6 +53,24 @@ test "a pick settles a dispute, until another copy arrives" {
   expect merge.combined.disputes == [Dispute { copies: [2, 4, 7], is_open: true }]
 }
 
+test "a copy that yielded to a pick that's withdrawn doesn't yield to a later arrival" {
+  var merge = Merge.new(both("A[ a ] B[ a ]", "X[ a ]"))
+  picked = merge.at("L/B/a")
+  merge.make(:carry(merge.at("L")))
+  merge.make(:pick(picked))
+  merge.make(each(Decision.discard(picked), :put_back(picked)))
+  expect merge.outline() == "A[ a ]"
+  merge.make(:carry(merge.at("R")))
+  expect merge.outline() == "A[ a? ] X[ a? ]"
+}
+
+test "a picked copy stays the kept one when an earlier copy joins it in its folder" {
+  var merge = Merge.new(both("a", "a"))
+  merge.make(:pick(merge.at("R/a")))
+  merge.make(:carry_rest)
+  expect merge.kept_copy(merge.at("L/a")) == merge.at("R/a")
+}
+
 test "no step can put a folder inside itself" {
   var merge = Merge.new(both("A[ a B[ b ] ]", "X[ x Y[ y ] ]"))
   (a, b, x, y) = (merge.at("L/A"), merge.at("L/A/B"), merge.at("R/X"), merge.at("R/X/Y"))

@@ -111,6 +111,12 @@ test "k keeps the selected copy in place of its duplicates" {
   expect user.press("k").contains("Kept in Combined")
 }
 
+test "settling the rest keeps the copy that k had picked in that home" {
+  var user = Driver.new("a a", "X[ a ]")
+  expect user.press("{down}c{down}ka").contains("3 disputed")
+  expect user.press("3l").contains("0 disputed") and user.app.merge.kept_copy(1) == 2
+}
+
 test "w leads to whatever is undecided, and then asks" {
   var user = Driver.new("A[ a b ]", "X[ a c ]")
   expect user.press("3w").contains("what's waiting: 4 links") and user.app.screen == :branches
