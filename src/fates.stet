@@ -51,10 +51,23 @@ pub fn decide(nodes: [Standing]) -> List<Fate> {
     }
   }
 
-  // The program never chooses between folders. A link that's carried stays in its own.
+  // The program never chooses between folders. A link gives up its own only for a copy that she
+  // picked after carrying it.
   claim every id in 0..nodes.size {
-    if nodes[id].mark is :carried and result[id] is :merged(other) {
+    if result[id] is :merged(other) {
       nodes[other].home == nodes[id].home
+        or (nodes[id].mark is :yields and nodes[other].mark is :picked)
+    }
+  }
+
+  // The copy that's kept is the one that she picked, or if she picked none, the first.
+  claim every id in 0..nodes.size {
+    if result[id] is :merged(other) {
+      if nodes[id].mark is :picked {
+        nodes[other].mark is :picked
+      } else {
+        nodes[other].mark is :picked or other < id
+      }
     }
   }
 
@@ -62,9 +75,25 @@ pub fn decide(nodes: [Standing]) -> List<Fate> {
   claim every id in 0..nodes.size {
     if result[id] is :disputed {
       any other in nodes {
-        other.group == nodes[id].group and rank(other.mark) > 0 and other.home != nodes[id].home
+        other.group == nodes[id].group
+          and other.mark is :carried | :picked | :yields
+          and other.home != nodes[id].home
       }
     }
+  }
+
+  // It takes in every copy that was carried.
+  claim every a in 0..nodes.size {
+    every b in 0..nodes.size {
+      if result[a] is :disputed and nodes[a].group == nodes[b].group {
+        result[b] is :disputed | :waiting | :discarded
+      }
+    }
+  }
+
+  // A pick ends it, unless a copy has been carried to another folder since.
+  claim every id in 0..nodes.size {
+    if is_unchallenged(nodes, id) { result[id] is :kept }
   }
 
   leaders = find_leaders(nodes)
@@ -84,15 +113,26 @@ pub fn decide(nodes: [Standing]) -> List<Fate> {
   })
 }
 
+pub spec fn is_unchallenged(nodes: [Standing], id: Id) -> Bool {
+  id < nodes.size and nodes[id].mark is :picked and every at, other in nodes {
+    if at != id and other.group == nodes[id].group {
+      other.mark is not :picked and (other.mark is not :carried or other.home == nodes[id].home)
+    }
+  }
+}
+
 // For each group, the first of its copies that has the highest rank.
 fn find_leaders(nodes: [Standing]) -> List<Id> {
   require nodes.all(node => node.group < nodes.size)
 
   claim result.size == nodes.size
-  claim every node in nodes { leads(nodes, result[node.group], node) }
+  claim every id, node in nodes { leads(nodes, result[node.group], id) }
 
   var leaders = List.filled(nodes.size, Id(0))
   for id, node in nodes {
+    invariant leaders.size == nodes.size and every leader in leaders { leader == 0 or leader < id }
+    invariant every done in 0..id { leads(nodes, leaders[nodes[done].group], done) }
+
     leader = nodes[leaders[node.group]]
     if leader.group != node.group or rank(node.mark) > rank(leader.mark) {
       leaders[node.group] = id
@@ -102,10 +142,12 @@ fn find_leaders(nodes: [Standing]) -> List<Id> {
   leaders
 }
 
-spec fn leads(nodes: [Standing], leader: Id, node: Standing) -> Bool {
+spec fn leads(nodes: [Standing], leader: Id, id: Id) -> Bool {
   leader < nodes.size
-    and nodes[leader].group == node.group
-    and rank(nodes[leader].mark) >= rank(node.mark)
+    and id < nodes.size
+    and nodes[leader].group == nodes[id].group
+    and rank(nodes[leader].mark) >= rank(nodes[id].mark)
+    and (leader <= id or rank(nodes[leader].mark) > rank(nodes[id].mark))
 }
 
 // For each group, whether a copy competes with its leader from another folder.
