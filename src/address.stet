@@ -19,6 +19,8 @@ pub data Key {
 
 // In any other kind of address, such as a bookmarklet's code, a slash or a `?` can mean anything.
 fn has_path(address: Str) -> Bool {
+  claim result == is_web_or_file(address)
+
   (scheme, rest) = address.cut(':')
   rest is not none and scheme.lower_ascii() is "http" | "https" | "ftp" | "file"
 }
@@ -32,12 +34,16 @@ fn is_ignored(parameter: Str, tracking: [Text]) -> Bool {
 }
 
 pub fn key(address: Str, tracking: [Text]) -> Key {
-  claim if has_path(address) {
+  claim if is_web_or_file(address) {
     not result.is_exact
-      and result.parameters
-        == parameters_of(address).filter(part => not is_only_tracking(part, tracking))
+      and result.location == location_of(address).trim_end_chars(ascii_set("/"))
+      and result.parameters == other_parameters(address, tracking)
+      and result.fragment == address.bytes.cut('#').1
   } else {
-    result.is_exact and result.location == address
+    result.is_exact
+      and result.location == address
+      and result.parameters.is_empty()
+      and result.fragment is none
   }
 
   if not has_path(address) { return Key { location: address, is_exact: true } }
@@ -52,6 +58,15 @@ pub fn key(address: Str, tracking: [Text]) -> Key {
   }
 }
 
+spec fn is_web_or_file(address: [u8]) -> Bool {
+  scheme = address.cut(':').0.lower_ascii()
+  address.has(':')
+    and (scheme == "http" or scheme == "https" or scheme == "ftp" or scheme == "file")
+}
+
+// The scheme, the host and the path.
+spec fn location_of(address: [u8]) -> [u8] { address.cut('#').0.cut('?').0 }
+
 // The bytes between the first `?` and the fragment, cut at each `&`.
 spec fn parameters_of(address: [u8]) -> List<List<u8>> {
   (address.cut('#').0.cut('?').1 else []).parts('&')
@@ -60,6 +75,34 @@ spec fn parameters_of(address: [u8]) -> List<List<u8>> {
 spec fn is_only_tracking(parameter: [u8], tracking: [Text]) -> Bool {
   parameter.size == 0
     or (not parameter.has(';') and any name in tracking { name.bytes == parameter.cut('=').0 })
+}
+
+spec fn other_parameters(address: [u8], tracking: [Text]) -> List<List<u8>> {
+  parameters_of(address).filter(part => not is_only_tracking(part, tracking))
+}
+
+// One is the other with slashes added at its end, or with none.
+spec fn differ_by_end_slashes(a: [u8], b: [u8]) -> Bool {
+  every at in 0..max(a.size, b.size) { (a.get(at) else '/') == (b.get(at) else '/') }
+}
+
+// Trailing slashes and tracking parameters never count, and all else does.
+pub proof fn what_counts_as_the_same(a: Str, b: Str, tracking: [Text]) {
+  claim (key(a, tracking) == key(b, tracking))
+    == if is_web_or_file(a) and is_web_or_file(b) {
+      differ_by_end_slashes(location_of(a), location_of(b))
+        and other_parameters(a, tracking) == other_parameters(b, tracking)
+        and a.bytes.cut('#').1 == b.bytes.cut('#').1
+    } else {
+      a == b
+    }
+
+  trimming_hides_only_end_slashes(location_of(a), location_of(b))
+}
+
+proof fn trimming_hides_only_end_slashes(a: [u8], b: [u8]) {
+  claim (a.trim_end_chars(ascii_set("/")) == b.trim_end_chars(ascii_set("/")))
+    == differ_by_end_slashes(a, b)
 }
 
 // Addresses that are taken for the same have all the same parameters, apart from listed ones.
