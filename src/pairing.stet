@@ -57,6 +57,8 @@ fn Index.new(trees: Sources) -> Index {
 
 // Compares a folder with each one on that side that shares an address with it.
 fn Index.matches(self, folder: Id, side: Side) -> List<Match> {
+  claim has_each_folder_once(result)
+
   mine = @contents[folder]
   var counts = Map<Id, (Size, Size)>()
   for group, is_own in mine.addresses {
@@ -81,10 +83,33 @@ fn ratio(shared: Size, size: Size, other_size: Size) -> Ratio {
 }
 
 fn Index.mutual_matches(self, right_top: Id) -> List<Proposal> {
-  // Each is the other's best match.
+  // Each is the other's best match, and has more than half of its addresses in the other.
   claim every pair in result {
-    is_best(@matches(pair.left, :right), pair.right)
+    pair.left < right_top
+      and @contents.has(pair.left)
+      and @contents.has(pair.right)
       and is_best(@matches(pair.right, :left), pair.left)
+      and any best in @matches(pair.left, :right) {
+        best.folder == pair.right
+          and best.whole.shared == pair.shared
+          and best.whole.total == pair.total
+          and leads(best, @matches(pair.left, :right))
+      }
+      and 2 * pair.shared > @contents[pair.left].addresses.size
+      and 2 * pair.shared > @contents[pair.right].addresses.size
+  }
+
+  // Every such pair is proposed.
+  claim every left in 0..right_top {
+    if @contents.has(left) {
+      every best in @matches(left, :right) {
+        if leads(best, @matches(left, :right))
+            and @is_most_of_both(left, best)
+            and is_best(@matches(best.folder, :left), left) {
+          any pair in result { pair.left == left and pair.right == best.folder }
+        }
+      }
+    }
   }
 
   var proposals = List<Proposal>()
@@ -111,10 +136,20 @@ fn Index.holds_mostly(self, folder: Id, shared: Size) -> Bool {
 
 // Returns the match that's better than all the others, or none if the lead is tied.
 fn best_match(matches: [Match]) -> Match? {
-  claim if result is some(best) { is_best(matches, best.folder) }
+  proved require has_each_folder_once(matches)
+
+  claim if result is some(best) { matches.has(best) and leads(best, matches) }
+  claim every best in matches {
+    if leads(best, matches) { result == best }
+  }
 
   var leader = try matches.first()
-  for candidate in matches {
+  for at, candidate in matches {
+    invariant matches.has(leader)
+    invariant every best in matches[..at] {
+      if leads(best, matches) { leader == best }
+    }
+
     if candidate.beats(leader) { leader = candidate }
   }
 
@@ -140,9 +175,22 @@ spec fn is_better(a: Match, b: Match) -> Bool {
   lead > 0 or (lead == 0 and a.own.shared * b.own.total > b.own.shared * a.own.total)
 }
 
+spec fn leads(best: Match, matches: [Match]) -> Bool {
+  every other in matches { other.folder == best.folder or is_better(best, other) }
+}
+
 spec fn is_best(matches: [Match], folder: Id) -> Bool {
-  any best in matches {
-    best.folder == folder
-      and every other in matches { other.folder == folder or is_better(best, other) }
+  any best in matches { best.folder == folder and leads(best, matches) }
+}
+
+spec fn has_each_folder_once(matches: [Match]) -> Bool {
+  every b in 0..matches.size {
+    every a in 0..b { matches[a].folder != matches[b].folder }
+  }
+}
+
+spec fn Index.is_most_of_both(self, folder: Id, other: Match) -> Bool {
+  every id in [folder, other.folder] {
+    @contents.get(id) is some(contents) and 2 * other.whole.shared > contents.addresses.size
   }
 }
