@@ -24,6 +24,7 @@ pub type Sources {
   pub readonly duplicates: Map<Id, List<Id>>,
 }
   claim @groups.size == @nodes.size
+  claim are_numbered_by_first(@groups) and lists_each_group(@duplicates, @groups)
 
   // Two nodes are in one group exactly if they're links with the same address.
   claim every a in 0..@nodes.size {
@@ -68,6 +69,13 @@ fn add_tree(edit nodes: List<Node>, title: Str, take entries: List<Entry>) {
 
 // Links whose addresses are blank have only their titles, so they're never duplicates.
 fn key_of(node: Node, tracking: [Text]) -> address.Key? {
+  claim result
+    == if node.entry.address is some(text) and not text.is_blank() {
+      some(address.key(text, tracking))
+    } else {
+      none
+    }
+
   text = try node.entry.address
   if text.is_blank() { none } else { address.key(text, tracking) }
 }
@@ -75,7 +83,7 @@ fn key_of(node: Node, tracking: [Text]) -> address.Key? {
 spec fn are_duplicates(a: address.Key?, b: address.Key?) -> Bool { a is not none and a == b }
 
 fn group_by_key(keys: [address.Key?]) -> List<Id> {
-  claim result.size == keys.size
+  claim result.size == keys.size and are_numbered_by_first(result)
   claim every a in 0..keys.size {
     every b in 0..keys.size {
       (result[a] == result[b]) == (a == b or are_duplicates(keys[a], keys[b]))
@@ -84,7 +92,7 @@ fn group_by_key(keys: [address.Key?]) -> List<Id> {
 
   var groups = List<Id>(), first_with = Map<address.Key, Id>()
   for id, key in keys {
-    invariant groups.size == id
+    invariant groups.size == id and are_numbered_by_first(groups)
     invariant every known, first in first_with { first < id and keys[first] == some(known) }
     invariant every a in 0..id {
       if keys[a] is some(known) { first_with.get(known) == some(groups[a]) } else { groups[a] == a }
@@ -101,9 +109,37 @@ fn group_by_key(keys: [address.Key?]) -> List<Id> {
   groups
 }
 
+spec fn are_numbered_by_first(groups: [Id]) -> Bool {
+  every id, group in groups { group <= id and groups[group] == group }
+}
+
+// Each list has members of its own group in order, and any two of one group are in its list.
+spec fn lists_each_group(duplicates: Map<Id, List<Id>>, groups: [Id]) -> Bool {
+  (every group, links in duplicates {
+    links.size >= 2
+      and is_rising(links)
+      and every id in links { id < groups.size and groups[id] == group }
+  })
+    and every id, group in groups {
+      group == id or (duplicates.get(group) is some(links) and links.has(group) and links.has(id))
+    }
+}
+
+pub spec fn is_rising(ids: [Id]) -> Bool {
+  every b in 0..ids.size {
+    every a in 0..b { ids[a] < ids[b] }
+  }
+}
+
 fn list_duplicates(groups: [Id]) -> Map<Id, List<Id>> {
+  proved require are_numbered_by_first(groups)
+
+  claim lists_each_group(result, groups)
+
   var duplicates = Map<Id, List<Id>>()
   for id, group in groups {
+    invariant lists_each_group(duplicates, groups[..id])
+
     if group != id { duplicates.get_or_insert(group, [group]).push(id) }
   }
 
@@ -112,6 +148,9 @@ fn list_duplicates(groups: [Id]) -> Map<Id, List<Id>> {
 
 // All the links that have this one's address, including itself.
 pub fn Sources.copies(self, link: Id) -> List<Id> {
+  claim link < @nodes.size and is_rising(result) and every id in result { id < @nodes.size }
+  claim every id in 0..@nodes.size { result.has(id) == (@groups[id] == @groups[link]) }
+
   if @duplicates.get(@groups[link]) is some(links) { links } else { [link] }
 }
 
