@@ -23,6 +23,11 @@ pub type Sources {
   // The links of each group that has more than one.
   pub readonly duplicates: Map<Id, List<Id>>,
 }
+  claim are_trees(@nodes) and left_top < @right_top < @nodes.size
+  claim every id, node in @nodes {
+    (node.parent is none) == (id == left_top or id == @right_top)
+  }
+  claim @nodes[left_top].end == @right_top and @nodes[@right_top].end == @nodes.size
   claim @groups.size == @nodes.size
   claim are_numbered_by_first(@groups) and lists_each_group(@duplicates, @groups)
 
@@ -44,6 +49,13 @@ pub fn Sources.new(
   take right: List<Entry>,
   take tracking: List<Text>,
 ) -> Sources {
+  // Every original entry is a node.
+  claim result.right_top == 1 + (old left).size
+    and result.nodes.size == 2 + (old left).size + (old right).size
+  claim are_below(result.nodes, left_top, old left)
+    and are_below(result.nodes, result.right_top, old right)
+  claim result.tracking == old tracking
+
   var nodes = List<Node>()
   add_tree(edit nodes, left_title, left)
   right_top = nodes.size
@@ -52,15 +64,81 @@ pub fn Sources.new(
   Sources { nodes, right_top, tracking, duplicates: list_duplicates(groups), groups }
 }
 
+// A node's parent is the latest folder that's one level up, and a branch has just what's below it.
+spec fn are_trees(nodes: [Node]) -> Bool {
+  every id, node in nodes {
+    id < node.end <= nodes.size
+      and (node.entry.address is none or (node.parent is not none and node.end == id + 1))
+      and (every inner in id + 1..node.end { nodes[inner].entry.depth > node.entry.depth })
+      and (node.end == nodes.size or nodes[node.end].entry.depth <= node.entry.depth)
+      and if node.parent is some(parent) {
+        parent < id < nodes[parent].end and nodes[parent].entry.depth + 1 == node.entry.depth
+      }
+  }
+}
+
+// The entries follow this top, as they were but one level deeper.
+spec fn are_below(nodes: [Node], top: Id, entries: [Entry]) -> Bool {
+  top + entries.size < nodes.size and every at, entry in entries {
+    nodes[top + 1 + at].entry.depth == entry.depth + 1
+      and Entry { ..nodes[top + 1 + at].entry, depth: entry.depth } == entry
+  }
+}
+
 fn add_tree(edit nodes: List<Node>, title: Str, take entries: List<Entry>) {
+  proved require are_trees(nodes)
+
+  claim are_trees(nodes) and nodes.size == (old nodes).size + 1 + (old entries).size
+  claim every id, node in old nodes { nodes[id] == node }
+  claim are_below(nodes, (old nodes).size, old entries)
+  claim nodes[(old nodes).size].end == nodes.size
+  claim every id in (old nodes).size..nodes.size {
+    (nodes[id].parent is none) == (id == (old nodes).size)
+  }
+
   // The top, and then each folder that the latest entry is in.
   var open: List<Id> = [nodes.size]
+  spec top = nodes.size
   nodes.push(Node { entry: Entry { depth: 0, title }, parent: none, end: nodes.size + 1 })
-  for entry in take entries {
+  for at, entry in take entries {
+    invariant nodes.size == top + 1 + at and open.size >= 1 and open[0] == top
+    invariant every id, node in old nodes { nodes[id] == node }
+    invariant every id in top..nodes.size { (nodes[id].parent is none) == (id == top) }
+    invariant are_below(nodes, top, (old entries)[..at])
+    invariant are_trees(nodes)
+    invariant every level, folder in open {
+      top <= folder < nodes.size
+        and nodes[folder].end == nodes.size
+        and nodes[folder].entry.depth == level
+        and nodes[folder].entry.address is none
+    }
+
+    invariant every id in top..nodes.size {
+      if nodes[id].end == nodes.size {
+        nodes[id].entry.depth >= open.size or open[nodes[id].entry.depth] == id
+      }
+    }
+
     id = nodes.size
     depth = entry.depth + 1
     open.truncate(depth)
-    for folder in open { nodes[folder].end = id + 1 }
+    spec before = nodes
+    for level, folder in open {
+      invariant nodes.size == id
+      invariant every other in 0..id {
+        nodes[other].entry == before[other].entry
+          and nodes[other].parent == before[other].parent
+          and nodes[other].end
+            == if before[other].entry.depth < level and open[before[other].entry.depth] == other {
+              id + 1
+            } else {
+              before[other].end
+            }
+      }
+
+      nodes[folder].end = id + 1
+    }
+
     parent = open[depth - 1]
     if not entry.is_link() { open.push(id) }
     nodes.push(Node { entry: Entry { ..entry, depth }, parent, end: id + 1 })
@@ -173,6 +251,10 @@ pub fn Sources.is_link(self, id: Id) -> Bool { @nodes[id].entry.is_link() }
 pub fn Sources.is_leaf(self, id: Id) -> Bool { @nodes[id].end == id + 1 }
 
 pub fn Sources.links_in(self, branch: Id) -> List<Id> {
+  claim every id: Id {
+    result.has(id) == (branch <= id < @nodes[branch].end and @is_link(id))
+  }
+
   var links = List<Id>()
   for id in branch..@nodes[branch].end {
     if @is_link(id) { links.push(id) }
@@ -182,6 +264,10 @@ pub fn Sources.links_in(self, branch: Id) -> List<Id> {
 }
 
 pub fn Sources.leaves_in(self, branch: Id) -> List<Id> {
+  claim every id: Id {
+    result.has(id) == (branch <= id < @nodes[branch].end and @is_leaf(id))
+  }
+
   var leaves = List<Id>()
   for id in branch..@nodes[branch].end {
     if @is_leaf(id) { leaves.push(id) }
