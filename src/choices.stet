@@ -32,7 +32,29 @@ pub type Choices {
 
 pub Choices is Equal
 
+// Only folders are paired, each with one on the other side, and only folders are carried into.
+// An address has at most one pick.
+pub spec fn Choices.fits(self, trees: Sources) -> Bool {
+  @marks.size == trees.nodes.size
+    and (every a, b in @partners {
+      trees.is_folder(a)
+        and not trees.is_top(a)
+        and trees.side(a) != trees.side(b)
+        and @partners.get(b) == a
+    })
+    and (every left in @named_by_right { @partners.get(left) is some(right) and left < right })
+    and (every _, folder in @moved_into { trees.is_folder(folder) })
+    and every a, mark in @marks {
+      every b in 0..a {
+        not (mark is :picked and @marks[b] is :picked and trees.groups[a] == trees.groups[b])
+      }
+    }
+}
+
 pub fn Choices.new(trees: Sources) -> Choices {
+  claim result.fits(trees) and every mark in result.marks { mark is :waiting }
+  claim every id: Id { result.partner(id) is none }
+
   Choices { marks: List.filled(trees.nodes.size, Mark.waiting) }
 }
 
@@ -55,6 +77,40 @@ pub fn Choices.namesake(self, id: Id) -> Id {
 
 // Fails with a Refusal, though it doesn't look for a folder that ends up inside itself.
 pub fn Choices.apply(edit self, trees: Sources, decision: Decision) {
+  proved require @fits(trees)
+
+  claim @fits(trees)
+
+  // A mark changes only as the decision says.
+  claim every id, mark in @marks {
+    mark == (old @marks)[id] or decision.may_mark(trees, id, mark)
+  }
+
+  // Folders are joined only when she says so.
+  claim every a, b in @partners {
+    (old @partners).get(a) == b or decision == :pair(a, b) or decision == :pair(b, a)
+  }
+
+  // Nothing else moves a node.
+  claim decision is :carry_into(_, _) | :put_back(_) or identical(@moved_into, old @moved_into)
+
+  // And each decision takes effect.
+  claim match decision {
+    :pair(a, b) => fails or @partner(a) == b
+    :carry_into(branch, folder) =>
+      fails or @home(trees, @stand_in(trees, branch)) == @stand_in(trees, folder)
+    :carry(branch) => succeeds
+      and every id in trees.leaves_in(branch) { @marks[id] is not :waiting }
+    :carry_rest => succeeds
+      and every id, mark in @marks { not trees.is_leaf(id) or mark is not :waiting }
+    :discard(branch) => succeeds
+      and every id in trees.leaves_in(branch) { @marks[id] is :discarded }
+    :put_back(branch) => succeeds and every id in trees.leaves_in(branch) { @marks[id] is :waiting }
+    :pick(link) => succeeds and @is_latest_pick(trees, link)
+    :unpair(folder) => fails or @partner(folder) is none
+    :swap_name(_) => true
+  }
+
   match decision {
     :pair(a, b) => @pair(trees, a, b)
     :unpair(folder) => {
@@ -67,8 +123,9 @@ pub fn Choices.apply(edit self, trees: Sources, decision: Decision) {
       if not @named_by_right.swap_remove(left) { @named_by_right.add(left) }
     }
     :carry(branch) => @carry(trees, branch)
-    :carry_rest => for top in [sources.left_top, trees.right_top] {
-      @carry_waiting(trees.leaves_in(top))
+    :carry_rest => {
+      @carry_waiting(trees.leaves_in(sources.left_top))
+      @carry_waiting(trees.leaves_in(trees.right_top))
     }
     :carry_into(branch, folder) => {
       if trees.is_top(branch) { fail Refusal.top_stays }
@@ -81,13 +138,31 @@ pub fn Choices.apply(edit self, trees: Sources, decision: Decision) {
       for id in trees.leaves_in(branch) { @marks[id] = :waiting }
       @moved_into.retain((id, _) => not branch <= id < trees.nodes[branch].end)
     }
-    :pick(link) => {
-      for id in trees.copies(link) {
-        if @marks[id].is_carried() { @marks[id] = :yields }
-      }
+    :pick(link) => @pick(trees, link)
+  }
+}
 
-      @marks[link] = :picked
-    }
+pub spec fn Decision.may_mark(self, trees: Sources, id: Id, mark: Mark) -> Bool {
+  match mark {
+    :discarded => self is :discard(branch)
+      and branch < trees.nodes.size
+      and branch <= id < trees.nodes[branch].end
+    :waiting => self is :put_back(branch)
+      and branch < trees.nodes.size
+      and branch <= id < trees.nodes[branch].end
+    :picked => self == :pick(id)
+    :yields => self is :pick(link)
+      and link < trees.nodes.size
+      and id < trees.nodes.size
+      and trees.groups[link] == trees.groups[id]
+    :carried => self is :carry(_) | :carry_rest | :carry_into(_, _)
+  }
+}
+
+// This copy is picked, and no other has been carried since.
+pub spec fn Choices.is_latest_pick(self, trees: Sources, link: Id) -> Bool {
+  link < @marks.size == trees.nodes.size and @marks[link] is :picked and every id, mark in @marks {
+    id == link or trees.groups[id] != trees.groups[link] or mark is not :carried | :picked
   }
 }
 
@@ -99,6 +174,33 @@ fn Choices.pair(edit self, trees: Sources, a: Id, b: Id) {
   if @partners.has(a) or @partners.has(b) { fail Refusal.already_paired }
   @partners[a] = b
   @partners[b] = a
+}
+
+fn Choices.pick(edit self, trees: Sources, link: Id) {
+  claim identical(self, Choices { ..old self, marks: @marks }) and @marks.size == (old @marks).size
+  claim link < @marks.size and @marks[link] is :picked
+  claim every id, was in old @marks {
+    if id != link and id < trees.nodes.size {
+      @marks[id]
+        == if trees.groups[id] == trees.groups[link] and was.is_carried() {
+          Mark.yields
+        } else {
+          was
+        }
+    }
+  }
+
+  copies = trees.copies(link)
+  for at, id in copies {
+    invariant @marks.size == (old @marks).size
+    invariant every other, was in old @marks {
+      @marks[other] == if copies[..at].has(other) and was.is_carried() { Mark.yields } else { was }
+    }
+
+    if @marks[id].is_carried() { @marks[id] = :yields }
+  }
+
+  @marks[link] = :picked
 }
 
 // Carrying a branch leaves alone what was decided inside it, unless all of it was discarded.
@@ -115,6 +217,11 @@ fn Choices.carry(edit self, trees: Sources, branch: Id) {
 }
 
 fn Choices.carry_waiting(edit self, leaves: [Id]) {
+  claim identical(self, Choices { ..old self, marks: @marks }) and @marks.size == (old @marks).size
+  claim every id, was in old @marks {
+    @marks[id] == if was is :waiting and leaves.has(id) { Mark.carried } else { was }
+  }
+
   for id in leaves {
     if @marks[id] is :waiting { @marks[id] = :carried }
   }

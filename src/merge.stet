@@ -11,6 +11,7 @@ pub type Merge {
   // Undo replays these, since a snapshot for each step would be as large as the collections.
   steps: List<Frozen<List<Decision>>> = [],
 }
+  claim @chosen.fits(@trees.value)
 
 pub fn Merge.new(take trees: Sources) -> Merge {
   chosen = Choices.new(trees)
@@ -54,6 +55,8 @@ pub fn Merge.undo(edit self) -> Bool {
 }
 
 fn Merge.adopt(edit self, take chosen: Choices) {
+  proved require chosen.fits(@trees.value)
+
   @combined = Frozen.of(Combined.new(@trees.value, chosen))
   @chosen = Frozen.of(chosen)
 }

@@ -247,6 +247,10 @@ pub fn Sources.is_top(self, id: Id) -> Bool { @nodes[id].parent is none }
 
 pub fn Sources.is_link(self, id: Id) -> Bool { @nodes[id].entry.is_link() }
 
+pub spec fn Sources.is_folder(self, id: Id) -> Bool {
+  id < @nodes.size and @nodes[id].entry.address is none
+}
+
 // A link or an empty folder.
 pub fn Sources.is_leaf(self, id: Id) -> Bool { @nodes[id].end == id + 1 }
 
