@@ -32,13 +32,36 @@ pub type Combined {
   pub readonly tally: Tally,
 }
 
+// This is the tree that these choices give.
+pub spec fn Combined.follows(self, trees: Sources, chosen: Choices) -> Bool {
+  chosen.fits(trees)
+    and fates.follow_from(@fates, standings_of(trees, chosen))
+    and lists_each_dispute(@disputes, trees, @fates)
+    and is_tally(@tally, trees, @fates, 0, trees.nodes.size)
+}
+
+pub spec fn standings_of(trees: Sources, chosen: Choices) -> List<Standing> {
+  claim result.size == trees.nodes.size
+
+  range_list(0, trees.nodes.size).map(id => Standing {
+    group: trees.groups[id],
+    mark: chosen.marks.get(id) else :waiting,
+    home: chosen.home(trees, id),
+  })
+}
+
 pub fn Combined.new(trees: Sources, chosen: Choices) -> Combined {
+  proved require chosen.fits(trees)
+
+  claim result.follows(trees, chosen)
+
   standings = List.filled_by(trees.nodes.size, id => Standing {
     group: trees.groups[id],
     mark: chosen.marks[id],
     home: chosen.home(trees, id),
   })
 
+  prove standings == standings_of(trees, chosen)
   decided = fates.decide(standings)
   Combined {
     rows: lay_out(trees, chosen, standings, decided),
@@ -52,9 +75,27 @@ pub fn Combined.tally_of(self, trees: Sources, branch: Id) -> Tally {
   count(trees, @fates, branch, trees.nodes[branch].end)
 }
 
+spec fn is_tally(tally: Tally, trees: Sources, decided: [Fate], first: Id, end: Id) -> Bool {
+  if decided.size != trees.nodes.size or not first <= end <= decided.size { return false }
+  ids = range_list(first, end)
+  tally.waiting == ids.count(id => trees.is_link(id) and decided[id] is :waiting)
+    and tally.disputed == ids.count(id => trees.is_link(id) and decided[id] is :disputed)
+    and tally.kept == ids.count(id => trees.is_link(id) and decided[id] is :kept)
+    and tally.merged == ids.count(id => trees.is_link(id) and decided[id] is :merged(_))
+    and tally.discarded == ids.count(id => trees.is_link(id) and decided[id] is :discarded)
+}
+
 fn count(trees: Sources, decided: [Fate], first: Id, end: Id) -> Tally {
+  claim if first <= end <= decided.size == trees.nodes.size {
+    is_tally(result, trees, decided, first, end)
+  }
+
   var tally = Tally {}
   for id in first..end {
+    invariant if first <= end <= decided.size == trees.nodes.size {
+      is_tally(tally, trees, decided, first, id)
+    }
+
     if not trees.is_link(id) { continue }
     match decided[id] {
       :waiting => tally.waiting += 1
@@ -117,14 +158,74 @@ pub fn check_for_rings(trees: Sources, chosen: Choices) {
   }
 }
 
+// A dispute has the carried copies of one address, and is open just if they're disputed. No
+// disputed link is left off the list.
+spec fn lists_each_dispute(disputes: [Dispute], trees: Sources, decided: [Fate]) -> Bool {
+  decided.size == trees.nodes.size
+    and (every dispute in disputes { is_one_address(dispute, trees, decided) })
+    and every id, fate in decided {
+      if fate is :disputed {
+        any dispute in disputes { dispute.is_open and dispute.copies.has(id) }
+      }
+    }
+}
+
+spec fn is_one_address(dispute: Dispute, trees: Sources, decided: [Fate]) -> Bool {
+  decided.size == trees.nodes.size and dispute.copies.size >= 2 and every link in dispute.copies {
+    link < decided.size
+      and (decided[link] is :disputed) == dispute.is_open
+      and every id, fate in decided {
+        dispute.copies.has(id)
+          == (trees.groups[id] == trees.groups[link] and fate is not :waiting | :discarded)
+      }
+  }
+}
+
 fn list_disputes(trees: Sources, standings: [Standing], decided: [Fate]) -> List<Dispute> {
+  proved require standings.size == trees.nodes.size and fates.follow_from(decided, standings)
+  proved require every id, standing in standings { standing.group == trees.groups[id] }
+
+  claim lists_each_dispute(result, trees, decided)
+
   var disputes = List<Dispute>()
-  for _, links in trees.duplicates {
+  for group, links in trees.duplicates {
+    invariant every dispute in disputes { is_one_address(dispute, trees, decided) }
+    invariant every id, fate in decided {
+      if fate is :disputed and not _rest.has(trees.groups[id]) {
+        any dispute in disputes { dispute.is_open and dispute.copies.has(id) }
+      }
+    }
+
+    proof sources.has_the_whole_group(trees, group)
     copies = links.filter(id => standings[id].mark.is_carried())
+    prove every id in copies { id < decided.size }
+    prove every id, standing in standings {
+      copies.has(id) == (standing.group == group and standing.mark is :carried | :picked | :yields)
+    }
+
+    prove every id, fate in decided {
+      copies.has(id) == (trees.groups[id] == group and fate is not :waiting | :discarded)
+    }
+
     if copies.any(id => standings[id].home != standings[copies[0]].home) {
-      disputes.push(Dispute { is_open: decided[copies[0]] is :disputed, copies })
+      dispute = Dispute { is_open: decided[copies[0]] is :disputed, copies }
+      prove is_one_address(dispute, trees, decided)
+      disputes.push(dispute)
+    } else {
+      prove every id in copies { decided[id] is not :disputed }
     }
   }
 
   disputes
+}
+
+pub proof fn pick_ends_dispute(tree: Combined, trees: Sources, chosen: Choices, link: Id) {
+  require tree.follows(trees, chosen), chosen.is_latest_pick(trees, link)
+
+  claim tree.fates[link] is :kept
+  claim every id, fate in tree.fates {
+    trees.groups[id] != trees.groups[link] or fate is not :disputed
+  }
+
+  prove fates.is_unchallenged(standings_of(trees, chosen), link)
 }

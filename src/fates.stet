@@ -26,75 +26,66 @@ table rank(mark: Mark) -> Size {
   :waiting or :discarded => 0
 }
 
+pub spec fn follow_from(decided: [Fate], nodes: [Standing]) -> Bool {
+  decided.size == nodes.size
+    and none_is_lost(decided, nodes)
+    and none_is_kept_twice(decided, nodes)
+    and only_she_chooses(decided, nodes)
+    and disputes_are_real(decided, nodes)
+}
+
+// Only the user discards a link, and a merged one lives on in a copy that's kept.
+pub spec fn none_is_lost(decided: [Fate], nodes: [Standing]) -> Bool {
+  decided.size == nodes.size and every id, fate in decided {
+    (fate is :discarded) == (nodes[id].mark is :discarded)
+      and (fate is :waiting) == (nodes[id].mark is :waiting)
+      and if fate is :merged(other) {
+        other < nodes.size and decided[other] is :kept and nodes[other].group == nodes[id].group
+      }
+  }
+}
+
+pub spec fn none_is_kept_twice(decided: [Fate], nodes: [Standing]) -> Bool {
+  decided.size == nodes.size and every a in 0..nodes.size {
+    every b in 0..nodes.size {
+      if decided[a] is :kept and decided[b] is :kept and nodes[a].group == nodes[b].group { a == b }
+    }
+  }
+}
+
+// A link gives up its folder only for a copy that she picked after carrying it. The copy that's
+// kept is the one that she picked, or if she picked none, the first.
+pub spec fn only_she_chooses(decided: [Fate], nodes: [Standing]) -> Bool {
+  decided.size == nodes.size and every id, node in nodes {
+    if decided[id] is :merged(kept) and nodes.get(kept) is some(other) {
+      (other.home == node.home or (node.mark is :yields and other.mark is :picked))
+        and (other.mark is :picked or (node.mark is not :picked and kept < id))
+    }
+  }
+}
+
+// A dispute is between two folders, and takes in every copy that was carried. A pick ends it,
+// unless a copy has been carried to another folder since.
+pub spec fn disputes_are_real(decided: [Fate], nodes: [Standing]) -> Bool {
+  decided.size == nodes.size and every id, node in nodes {
+    (if is_unchallenged(nodes, id) { decided[id] is :kept })
+      and if decided[id] is :disputed {
+        (any other in nodes {
+          other.group == node.group
+            and other.mark is :carried | :picked | :yields
+            and other.home != node.home
+        })
+          and every at, other in nodes {
+            other.group != node.group or decided[at] is :disputed | :waiting | :discarded
+          }
+      }
+  }
+}
+
 pub fn decide(nodes: [Standing]) -> List<Fate> {
   require nodes.all(node => node.group < nodes.size)
 
-  claim result.size == nodes.size
-
-  // Only the user discards a link, and one that she has carried is kept, merged or disputed.
-  claim every id in 0..nodes.size {
-    (result[id] is :discarded) == (nodes[id].mark is :discarded)
-      and (result[id] is :waiting) == (nodes[id].mark is :waiting)
-  }
-
-  // A merged link lives on in a copy that's kept.
-  claim every id in 0..nodes.size {
-    if result[id] is :merged(other) {
-      other < nodes.size and result[other] is :kept and nodes[other].group == nodes[id].group
-    }
-  }
-
-  // No address is kept twice.
-  claim every a in 0..nodes.size {
-    every b in 0..nodes.size {
-      if result[a] is :kept and result[b] is :kept and nodes[a].group == nodes[b].group { a == b }
-    }
-  }
-
-  // The program never chooses between folders. A link gives up its own only for a copy that she
-  // picked after carrying it.
-  claim every id in 0..nodes.size {
-    if result[id] is :merged(other) {
-      nodes[other].home == nodes[id].home
-        or (nodes[id].mark is :yields and nodes[other].mark is :picked)
-    }
-  }
-
-  // The copy that's kept is the one that she picked, or if she picked none, the first.
-  claim every id in 0..nodes.size {
-    if result[id] is :merged(other) {
-      if nodes[id].mark is :picked {
-        nodes[other].mark is :picked
-      } else {
-        nodes[other].mark is :picked or other < id
-      }
-    }
-  }
-
-  // A dispute is always between two folders.
-  claim every id in 0..nodes.size {
-    if result[id] is :disputed {
-      any other in nodes {
-        other.group == nodes[id].group
-          and other.mark is :carried | :picked | :yields
-          and other.home != nodes[id].home
-      }
-    }
-  }
-
-  // It takes in every copy that was carried.
-  claim every a in 0..nodes.size {
-    every b in 0..nodes.size {
-      if result[a] is :disputed and nodes[a].group == nodes[b].group {
-        result[b] is :disputed | :waiting | :discarded
-      }
-    }
-  }
-
-  // A pick ends it, unless a copy has been carried to another folder since.
-  claim every id in 0..nodes.size {
-    if is_unchallenged(nodes, id) { result[id] is :kept }
-  }
+  claim follow_from(result, nodes)
 
   leaders = find_leaders(nodes)
   is_disputed = find_disputes(nodes, leaders)

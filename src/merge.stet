@@ -11,7 +11,8 @@ pub type Merge {
   // Undo replays these, since a snapshot for each step would be as large as the collections.
   steps: List<Frozen<List<Decision>>> = [],
 }
-  claim @chosen.fits(@trees.value)
+  // What's shown and written is never out of date.
+  claim @combined.follows(@trees.value, @chosen.value)
 
 pub fn Merge.new(take trees: Sources) -> Merge {
   chosen = Choices.new(trees)
@@ -27,13 +28,38 @@ pub fn Merge.new(take trees: Sources) -> Merge {
 pub fn Merge.decide(edit self, take decisions: List<Decision>) -> Bool {
   claim if fails { identical(self, old self) }
 
+  // A pick ends its dispute, with that copy kept.
+  claim if succeeds and (old decisions).last() is some(:pick(link)) {
+    @combined.fates[link] is :kept and every id, fate in @combined.fates {
+      @trees.groups[id] != @trees.groups[link] or fate is not :disputed
+    }
+  }
+
   var draft = copy @chosen.value
-  for decision in decisions { draft.apply(@trees.value, decision) }
-  if draft == @chosen.value { return false }
+  for at, decision in decisions {
+    invariant draft.fits(@trees.value)
+    invariant if decisions[..at].last() is some(:pick(link)) {
+      draft.is_latest_pick(@trees.value, link)
+    }
+
+    draft.apply(@trees.value, decision)
+  }
+
+  if draft == @chosen.value {
+    proof if decisions.last() is some(:pick(link)) {
+      combined.pick_ends_dispute(@combined.value, @trees.value, @chosen.value, link)
+    }
+
+    return false
+  }
 
   combined.check_for_rings(@trees.value, draft)
   @steps.push(Frozen.of(decisions))
   @adopt(draft)
+  proof if (old decisions).last() is some(:pick(link)) {
+    combined.pick_ends_dispute(@combined.value, @trees.value, @chosen.value, link)
+  }
+
   true
 }
 

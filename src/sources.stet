@@ -224,6 +224,13 @@ fn list_duplicates(groups: [Id]) -> Map<Id, List<Id>> {
   duplicates
 }
 
+pub proof fn has_the_whole_group(trees: Sources, group: Id) {
+  claim if trees.duplicates.get(group) is some(links) {
+    (every id in links { id < trees.nodes.size })
+      and every id in 0..trees.nodes.size { links.has(id) == (trees.groups[id] == group) }
+  }
+}
+
 // All the links that have this one's address, including itself.
 pub fn Sources.copies(self, link: Id) -> List<Id> {
   claim link < @nodes.size and is_rising(result) and every id in result { id < @nodes.size }
