@@ -1,6 +1,6 @@
 // The state of the interface, and the actions that all of its screens share.
 import ./choices { Decision }
-import ./combined { Row }
+import ./layout { Row }
 import ./merge { Merge }
 import ./outline { Outline }
 import ./pairing { Proposal }

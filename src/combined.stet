@@ -1,10 +1,8 @@
 // The combined tree, which follows from the sources and the user's choices.
-import ./choices { Choices, Refusal }
+import ./choices { Choices }
 import ./fates { Fate, Standing }
-import ./sources { Id, Sources, left_top }
-
-// A node in the combined tree. Its branch is the rows from its own up to `end`.
-pub data Row { id: Id, depth: Size, end: Size }
+import ./layout { Row }
+import ./sources { Id, Sources }
 
 // How many links have each fate.
 pub data Tally {
@@ -50,10 +48,11 @@ pub spec fn standings_of(trees: Sources, chosen: Choices) -> List<Standing> {
   })
 }
 
+// Fails with a Refusal if the choices put a folder inside itself.
 pub fn Combined.new(trees: Sources, chosen: Choices) -> Combined {
   proved require chosen.fits(trees)
 
-  claim result.follows(trees, chosen)
+  claim if succeeds { result.follows(trees, chosen) }
 
   standings = List.filled_by(trees.nodes.size, id => Standing {
     group: trees.groups[id],
@@ -64,11 +63,24 @@ pub fn Combined.new(trees: Sources, chosen: Choices) -> Combined {
   prove standings == standings_of(trees, chosen)
   decided = fates.decide(standings)
   Combined {
-    rows: lay_out(trees, chosen, standings, decided),
+    rows: layout.lay_out(
+      standings.map(standing => standing.home),
+      list_wanted(trees, chosen, decided),
+    ),
     disputes: list_disputes(trees, standings, decided),
     tally: count(trees, decided, 0, trees.nodes.size),
     fates: decided,
   }
+}
+
+// A folder is wanted for itself only if it was carried as an empty one.
+fn list_wanted(trees: Sources, chosen: Choices, decided: [Fate]) -> List<Id> {
+  var wanted = List<Id>()
+  for id, fate in decided {
+    if fate is :kept | :disputed { wanted.push(chosen.stand_in(trees, id)) }
+  }
+
+  wanted
 }
 
 pub fn Combined.tally_of(self, trees: Sources, branch: Id) -> Tally {
@@ -107,55 +119,6 @@ fn count(trees: Sources, decided: [Fate], first: Id, end: Id) -> Tally {
   }
 
   tally
-}
-
-// A folder appears if there's something in it, or if it was carried as an empty one.
-fn lay_out(trees: Sources, chosen: Choices, standings: [Standing], decided: [Fate]) -> List<Row> {
-  var is_shown = List.filled(trees.nodes.size, false)
-  is_shown[left_top] = true
-  for id, fate in decided {
-    if fate is not :kept | :disputed { continue }
-    var above = chosen.stand_in(trees, id)
-    while not is_shown[above] {
-      is_shown[above] = true
-      above = standings[above].home
-    }
-  }
-
-  var children = Map<Id, List<Id>>()
-  for id in left_top + 1..trees.nodes.size {
-    if is_shown[id] { children.get_or_insert(standings[id].home, []).push(id) }
-  }
-
-  var rows = List<Row>()
-  add_rows(edit rows, children, left_top, 0)
-  rows
-}
-
-fn add_rows(edit rows: List<Row>, children: Map<Id, List<Id>>, id: Id, depth: Size) {
-  at = rows.size
-  rows.push(Row { id, depth, end: at + 1 })
-  if children.get(id) is some(inside) {
-    for child in inside { add_rows(edit rows, children, child, depth + 1) }
-  }
-
-  rows[at].end = rows.size
-}
-
-// Moving or pairing folders can close a ring of them, which would cut their links off from the top.
-pub fn check_for_rings(trees: Sources, chosen: Choices) {
-  // For each folder, the first one from which a climb came through it.
-  var climbed_from: List<Id?> = List.filled(trees.nodes.size, none)
-  for start in 0..trees.nodes.size {
-    if trees.is_link(start) { continue }
-    var above = chosen.stand_in(trees, start)
-    while above != left_top and climbed_from[above] is none {
-      climbed_from[above] = start
-      above = chosen.home(trees, above)
-    }
-
-    if climbed_from[above] == start { fail Refusal.inside_itself }
-  }
 }
 
 // A dispute has the carried copies of one address, and is open just if they're disputed. No

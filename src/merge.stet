@@ -16,11 +16,8 @@ pub type Merge {
 
 pub fn Merge.new(take trees: Sources) -> Merge {
   chosen = Choices.new(trees)
-  Merge {
-    combined: Frozen.of(Combined.new(trees, chosen)),
-    chosen: Frozen.of(chosen),
-    trees: Frozen.of(trees),
-  }
+  empty = Combined.new(trees, chosen) catch _ { panic("no folder starts inside itself") }
+  Merge { combined: Frozen.of(empty), chosen: Frozen.of(chosen), trees: Frozen.of(trees) }
 }
 
 // Makes the decisions as one step, and returns whether that changed anything. If one of them is
@@ -53,9 +50,8 @@ pub fn Merge.decide(edit self, take decisions: List<Decision>) -> Bool {
     return false
   }
 
-  combined.check_for_rings(@trees.value, draft)
-  @steps.push(Frozen.of(decisions))
   @adopt(draft)
+  @steps.push(Frozen.of(decisions))
   proof if (old decisions).last() is some(:pick(link)) {
     combined.pick_ends_dispute(@combined.value, @trees.value, @chosen.value, link)
   }
@@ -76,7 +72,7 @@ pub fn Merge.undo(edit self) -> Bool {
     }
   }
 
-  @adopt(replayed)
+  @adopt(replayed) catch _ { panic("these choices were accepted once already") }
   true
 }
 

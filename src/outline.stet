@@ -1,5 +1,5 @@
 // A tree on the screen: which of its folders are open, and which line is selected.
-import ./combined { Row }
+import ./layout { Row }
 import ./sources { Id }
 
 pub type Outline {
