@@ -62,11 +62,17 @@ pub fn Choices.partner(self, folder: Id) -> Id? { @partners.get(folder) }
 
 // The node that stands for this one in the combined tree. A pair is where its left folder is.
 pub fn Choices.stand_in(self, trees: Sources, id: Id) -> Id {
+  claim if @fits(trees) {
+    if trees.is_folder(id) { trees.is_folder(result) } else { result == id }
+  }
+
   if id == trees.right_top { sources.left_top } else { min(id, @partner(id) else id) }
 }
 
 // The combined folder that holds this node. The top holds itself.
 pub fn Choices.home(self, trees: Sources, id: Id) -> Id {
+  claim if @fits(trees) { trees.is_folder(result) }
+
   @stand_in(trees, @moved_into.get(id) else trees.nodes[id].parent else id)
 }
 

@@ -34,6 +34,7 @@ pub type Combined {
 pub spec fn Combined.follows(self, trees: Sources, chosen: Choices) -> Bool {
   chosen.fits(trees)
     and fates.follow_from(@fates, standings_of(trees, chosen))
+    and shows_each_link(@rows, trees, chosen, @fates)
     and lists_each_dispute(@disputes, trees, @fates)
     and is_tally(@tally, trees, @fates, 0, trees.nodes.size)
 }
@@ -46,6 +47,16 @@ pub spec fn standings_of(trees: Sources, chosen: Choices) -> List<Standing> {
     mark: chosen.marks.get(id) else :waiting,
     home: chosen.home(trees, id),
   })
+}
+
+// A link has a row just if it's kept or disputed. No node has two, and each is in its home.
+pub spec fn shows_each_link(rows: [Row], trees: Sources, chosen: Choices, decided: [Fate]) -> Bool {
+  decided.size == trees.nodes.size
+    and layout.are_at_home(rows, standings_of(trees, chosen).map(standing => standing.home))
+    and layout.are_distinct(rows)
+    and every id, fate in decided {
+      trees.is_folder(id) or layout.has_row(rows, id) == (fate is :kept | :disputed)
+    }
 }
 
 // Fails with a Refusal if the choices put a folder inside itself.
@@ -62,11 +73,12 @@ pub fn Combined.new(trees: Sources, chosen: Choices) -> Combined {
 
   prove standings == standings_of(trees, chosen)
   decided = fates.decide(standings)
+  homes = standings.map(standing => standing.home)
+  rows = layout.lay_out(homes, list_wanted(trees, chosen, decided))
+  prove every home in homes { trees.is_folder(home) }
+  prove shows_each_link(rows, trees, chosen, decided)
   Combined {
-    rows: layout.lay_out(
-      standings.map(standing => standing.home),
-      list_wanted(trees, chosen, decided),
-    ),
+    rows,
     disputes: list_disputes(trees, standings, decided),
     tally: count(trees, decided, 0, trees.nodes.size),
     fates: decided,
@@ -75,6 +87,12 @@ pub fn Combined.new(trees: Sources, chosen: Choices) -> Combined {
 
 // A folder is wanted for itself only if it was carried as an empty one.
 fn list_wanted(trees: Sources, chosen: Choices, decided: [Fate]) -> List<Id> {
+  proved require chosen.fits(trees) and decided.size == trees.nodes.size
+
+  claim every id, fate in decided {
+    trees.is_folder(id) or result.has(id) == (fate is :kept | :disputed)
+  }
+
   var wanted = List<Id>()
   for id, fate in decided {
     if fate is :kept | :disputed { wanted.push(chosen.stand_in(trees, id)) }
