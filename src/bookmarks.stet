@@ -183,6 +183,9 @@ fn escape(text: Str) -> Text {
 
 // Adds what a duplicate knows that this entry doesn't: its note, its tags and any other attribute.
 pub fn Entry.absorb(edit self, other: Entry) {
+  claim @depth == old @depth and @title == old @title and @address == old @address
+  claim @note.starts_with(old @note) and @note.contains(other.note)
+
   if not @note.contains(other.note) {
     @note.add(if @note.is_empty() { other.note } else { "\n{other.note}" })
   }

@@ -4,6 +4,8 @@ import ./fates { Fate, Standing }
 import ./layout { Row }
 import ./sources { Id, Sources }
 
+part proofs/combined
+
 // How many links have each fate.
 pub data Tally {
   waiting: Size = 0,
@@ -198,15 +200,4 @@ fn list_disputes(trees: Sources, standings: [Standing], decided: [Fate]) -> List
   }
 
   disputes
-}
-
-pub proof fn pick_ends_dispute(tree: Combined, trees: Sources, chosen: Choices, link: Id) {
-  require tree.follows(trees, chosen), chosen.is_latest_pick(trees, link)
-
-  claim tree.fates[link] is :kept
-  claim every id, fate in tree.fates {
-    trees.groups[id] != trees.groups[link] or fate is not :disputed
-  }
-
-  prove fates.is_unchallenged(standings_of(trees, chosen), link)
 }

@@ -1,5 +1,7 @@
 // What comes out of a finished merge: the collection, and the record of what isn't in it.
 import ./bookmarks { Entry }
+import ./combined
+import ./layout { Row }
 import ./merge { Merge }
 import ./sources { Id }
 
@@ -11,27 +13,102 @@ pub type Results { pub readonly collection: Text, pub readonly record: Text }
 // There are none while any link is waiting or disputed.
 pub fn Results.of_merge(merge: Merge) -> Results? {
   claim (result is not none) == merge.is_finished()
+  claim if result is some(files) { files.collection == bookmarks.write(collection(merge)) }
 
   if not merge.is_finished() { return none }
   Results { collection: bookmarks.write(collection(merge)), record: record(merge) }
 }
 
 fn collection(merge: Merge) -> List<Entry> {
-  merge.combined.rows[1..].map(row => {
-    namesake = merge.chosen.namesake(row.id)
-    var entry = Entry { ..merge.trees.nodes[namesake].entry, depth: row.depth - 1 }
-    if merge.chosen.partner(namesake) is some(partner) {
-      entry.absorb(merge.trees.nodes[partner].entry)
-    }
+  // It has the combined tree's rows, apart from the top.
+  claim result.size == merge.combined.rows.size - 1
+  claim every at, entry in result { stands_for(entry, merge, merge.combined.rows[at + 1]) }
 
-    for other in merge.trees.copies(row.id) {
-      if merge.combined.fates[other] == :merged(row.id) {
-        entry.absorb(merge.trees.nodes[other].entry)
+  // Unless she discarded a link, it has the link's address, or one that counts as the same.
+  claim if merge.is_finished() {
+    every id, node in merge.trees.nodes {
+      if node.entry.address is some(original) and merge.chosen.marks[id] is not :discarded {
+        any entry in result {
+          entry.address is some(kept)
+            and (kept == original or sources.are_same(kept, original, merge.trees.tracking))
+        }
+      }
+    }
+  }
+
+  // And it has no address twice.
+  claim if merge.is_finished() {
+    every b in 0..result.size {
+      every a in 0..b {
+        if result[a].address is some(one) and result[b].address is some(other) {
+          not sources.are_same(one, other, merge.trees.tracking)
+        }
+      }
+    }
+  }
+
+  proof combined.kept_links_differ(merge.combined.value, merge.trees.value, merge.chosen.value)
+  entries = merge.combined.rows[1..].map(row => entry_for(merge, row))
+  prove every at in 1..merge.combined.rows.size {
+    entries[at - 1].address == merge.trees.nodes[merge.combined.rows[at].id].entry.address
+  }
+
+  proof combined.carried_links_live_on(merge.combined.value, merge.trees.value, merge.chosen.value)
+  entries
+}
+
+// A link has its own title and address, and the notes of all that were merged into it.
+spec fn stands_for(entry: Entry, merge: Merge, row: Row) -> Bool {
+  if row.id >= merge.trees.nodes.size { return false }
+  own = merge.trees.nodes[row.id].entry
+  entry.depth + 1 == row.depth
+    and entry.address == own.address
+    and if own.address is not none {
+      entry.title == own.title
+        and entry.note.starts_with(own.note)
+        and every id, fate in merge.combined.fates {
+          if fate is :merged(kept) and kept == row.id {
+            entry.note.contains(merge.trees.nodes[id].entry.note)
+          }
+        }
+    }
+}
+
+fn entry_for(merge: Merge, row: Row) -> Entry {
+  claim stands_for(result, merge, row)
+
+  namesake = merge.chosen.namesake(row.id)
+  var entry = Entry { ..merge.trees.nodes[namesake].entry, depth: row.depth - 1 }
+  if merge.chosen.partner(namesake) is some(partner) {
+    entry.absorb(merge.trees.nodes[partner].entry)
+  }
+
+  copies = merge.trees.copies(row.id)
+  spec first = entry
+  proof combined.merges_stay_in_their_group(
+    merge.combined.value, merge.trees.value, merge.chosen.value,
+  )
+  prove every id, fate in merge.combined.fates {
+    if fate is :merged(kept) and kept == row.id { copies.has(id) }
+  }
+
+  for at, other in copies {
+    invariant entry.depth == first.depth
+      and entry.title == first.title
+      and entry.address == first.address
+    invariant entry.note.starts_with(first.note)
+    invariant every done in copies[..at] {
+      if merge.combined.fates[done] == :merged(row.id) {
+        entry.note.contains(merge.trees.nodes[done].entry.note)
       }
     }
 
-    entry
-  })
+    if merge.combined.fates[other] == :merged(row.id) {
+      entry.absorb(merge.trees.nodes[other].entry)
+    }
+  }
+
+  entry
 }
 
 fn record(merge: Merge) -> Text {

@@ -158,6 +158,10 @@ fn key_of(node: Node, tracking: [Text]) -> address.Key? {
   if text.is_blank() { none } else { address.key(text, tracking) }
 }
 
+pub spec fn are_same(a: Str, b: Str, tracking: [Text]) -> Bool {
+  not a.is_blank() and not b.is_blank() and address.key(a, tracking) == address.key(b, tracking)
+}
+
 spec fn are_duplicates(a: address.Key?, b: address.Key?) -> Bool { a is not none and a == b }
 
 fn group_by_key(keys: [address.Key?]) -> List<Id> {
