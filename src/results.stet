@@ -15,6 +15,15 @@ pub fn Results.of_merge(merge: Merge) -> Results? {
   claim (result is not none) == merge.is_finished()
   claim if result is some(files) { files.collection == bookmarks.write(collection(merge)) }
 
+  // Each original link is in the combined tree, or else is described in the record.
+  claim if result is some(files) {
+    every id in 0..merge.trees.nodes.size {
+      if merge.trees.is_link(id) {
+        layout.has_row(merge.combined.rows, id) or files.record.contains(describe(merge, id))
+      }
+    }
+  }
+
   if not merge.is_finished() { return none }
   Results { collection: bookmarks.write(collection(merge)), record: record(merge) }
 }
@@ -111,22 +120,49 @@ fn entry_for(merge: Merge, row: Row) -> Entry {
   entry
 }
 
-fn record(merge: Merge) -> Text {
+// The nodes that each section of the record lists.
+data LeftOut { discarded: List<Id> = [], merged: List<Id> = [], folders: List<Id> = [] }
+
+fn list_left_out(merge: Merge) -> LeftOut {
+  claim every id, fate in merge.combined.fates {
+    result.discarded.has(id) == (merge.trees.is_link(id) and merge.chosen.marks[id] is :discarded)
+      and result.merged.has(id) == (merge.trees.is_link(id) and fate is :merged(_))
+  }
+
   trees = merge.trees.value
-  tally = merge.combined.tally
   shown = Set.of(merge.combined.rows.map(row => row.id))
-  var discarded = "", merged = "", folders = ""
+  var left_out = LeftOut {}
   for id, fate in merge.combined.fates {
+    invariant every other, its_fate in merge.combined.fates {
+      left_out.discarded.has(other)
+          == (other < id and trees.is_link(other) and its_fate is :discarded)
+        and left_out.merged.has(other)
+          == (other < id and trees.is_link(other) and its_fate is :merged(_))
+    }
+
     if not trees.is_link(id) {
-      if not shown.has(merge.chosen.stand_in(trees, id)) { folders.add(describe(merge, id)) }
+      if not shown.has(merge.chosen.stand_in(trees, id)) { left_out.folders.push(id) }
     } else if fate is :discarded {
-      discarded.add(describe(merge, id))
+      left_out.discarded.push(id)
     } else if fate is :merged(_) {
-      merged.add(describe(merge, id))
+      left_out.merged.push(id)
     }
   }
 
-  header = """
+  left_out
+}
+
+fn record(merge: Merge) -> Text {
+  claim every id, fate in merge.combined.fates {
+    if merge.trees.is_link(id) and fate is :discarded | :merged(_) {
+      result.contains(describe(merge, id))
+    }
+  }
+
+  trees = merge.trees.value
+  tally = merge.combined.tally
+  left_out = list_left_out(merge)
+  var text = """
     What isn't in {collection_name}
 
     {census(merge, sources.left_top)}
@@ -136,10 +172,10 @@ fn record(merge: Merge) -> Text {
 
     """
 
-  header
-    + section("DISCARDED LINKS", discarded)
-    + section("LINKS MERGED WITH A DUPLICATE", merged)
-    + section("FOLDERS LEFT OUT, WITH NOTHING TO HOLD", folders)
+  add_section(edit text, merge, "DISCARDED LINKS", left_out.discarded)
+  add_section(edit text, merge, "LINKS MERGED WITH A DUPLICATE", left_out.merged)
+  add_section(edit text, merge, "FOLDERS LEFT OUT, WITH NOTHING TO HOLD", left_out.folders)
+  text
 }
 
 fn census(merge: Merge, top: Id) -> Text {
@@ -147,12 +183,26 @@ fn census(merge: Merge, top: Id) -> Text {
   "{one_line(title)}: {merge.trees.links_in(top).size.with_noun("link", "links")}"
 }
 
-fn section(heading: Str, items: Str) -> Text {
-  "\n{heading}\n{if items.is_empty() { "\nNone.\n" } else { items }}"
+fn add_section(edit text: Text, merge: Merge, heading: Str, ids: [Id]) {
+  claim text.starts_with(old text)
+  claim every id in ids { text.contains(describe(merge, id)) }
+
+  text.add("\n{heading}\n")
+  if ids.is_empty() { text.add("\nNone.\n") }
+  for at, id in ids {
+    invariant text.starts_with(old text)
+    invariant every done in ids[..at] { text.contains(describe(merge, done)) }
+
+    text.add(describe(merge, id))
+  }
 }
 
 // Says enough for the user to make the bookmark again, and which copy was kept if there's one.
 fn describe(merge: Merge, id: Id) -> Text {
+  claim if merge.trees.nodes[id].entry.address is some(address) {
+    result.contains(field("Address", address))
+  }
+
   trees = merge.trees.value
   node = trees.nodes[id]
   var lines = "\n" + field("Title", node.entry.title)
