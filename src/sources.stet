@@ -7,6 +7,10 @@ pub table Side | title: Str {
   right        | "Right"
 }
 
+pub fn Side.opposite(self) -> Side {
+  if self is :left { :right } else { :left }
+}
+
 // A position in `Sources.nodes`.
 pub type Id = Size
 
