@@ -165,6 +165,21 @@ pub spec fn Decision.may_mark(self, trees: Sources, id: Id, mark: Mark) -> Bool 
   }
 }
 
+pub spec fn Choices.changed_only_by(
+  self,
+  decisions: [Decision],
+  trees: Sources,
+  before: Choices,
+) -> Bool {
+  @marks.size == before.marks.size
+    and (every id, mark in @marks {
+      mark == before.marks[id] or any decision in decisions { decision.may_mark(trees, id, mark) }
+    })
+    and every a, b in @partners {
+      before.partners.get(a) == b or decisions.has(:pair(a, b)) or decisions.has(:pair(b, a))
+    }
+}
+
 // This copy is picked, and no other has been carried since.
 pub spec fn Choices.is_latest_pick(self, trees: Sources, link: Id) -> Bool {
   link < @marks.size == trees.nodes.size and @marks[link] is :picked and every id, mark in @marks {

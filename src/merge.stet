@@ -15,6 +15,10 @@ pub type Merge {
   claim @combined.follows(@trees.value, @chosen.value)
 
 pub fn Merge.new(take trees: Sources) -> Merge {
+  claim identical(result.trees.value, old trees)
+  claim every mark in result.chosen.marks { mark is :waiting }
+  claim every id: Id { result.chosen.partner(id) is none }
+
   chosen = Choices.new(trees)
   empty = Combined.new(trees, chosen) catch _ { panic("no folder starts inside itself") }
   Merge { combined: Frozen.of(empty), chosen: Frozen.of(chosen), trees: Frozen.of(trees) }
@@ -24,6 +28,10 @@ pub fn Merge.new(take trees: Sources) -> Merge {
 // refused, none is made.
 pub fn Merge.decide(edit self, take decisions: List<Decision>) -> Bool {
   claim if fails { identical(self, old self) }
+  claim identical(@trees, old @trees)
+
+  // No link is discarded or picked, and no folders are joined, unless one of the decisions says so.
+  claim @chosen.changed_only_by(old decisions, @trees.value, old @chosen.value)
 
   // A pick ends its dispute, with that copy kept.
   claim if succeeds and (old decisions).last() is some(:pick(link)) {
@@ -35,6 +43,7 @@ pub fn Merge.decide(edit self, take decisions: List<Decision>) -> Bool {
   var draft = copy @chosen.value
   for at, decision in decisions {
     invariant draft.fits(@trees.value)
+    invariant draft.changed_only_by(decisions[..at], @trees.value, @chosen.value)
     invariant if decisions[..at].last() is some(:pick(link)) {
       draft.is_latest_pick(@trees.value, link)
     }
@@ -63,6 +72,8 @@ pub fn Merge.has_decisions(self) -> Bool { not @steps.is_empty() }
 
 // Takes back the latest step, and returns false if there's none.
 pub fn Merge.undo(edit self) -> Bool {
+  claim identical(@trees, old @trees)
+
   if @steps.pop() is none { return false }
 
   var replayed = Choices.new(@trees.value)
