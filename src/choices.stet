@@ -213,7 +213,6 @@ fn Choices.pick(edit self, trees: Sources, link: Id) {
 
   copies = trees.copies(link)
   for at, id in copies {
-    invariant @marks.size == (old @marks).size
     invariant every other, was in old @marks {
       @marks[other] == if copies[..at].has(other) and was.is_carried() { Mark.yields } else { was }
     }

@@ -122,7 +122,6 @@ fn find_leaders(nodes: [Standing]) -> List<Id> {
   var leaders = List.filled(nodes.size, Id(0))
   for id, node in nodes {
     invariant leaders.size == nodes.size and every leader in leaders { leader == 0 or leader < id }
-    invariant every done in 0..id { leads(nodes, leaders[nodes[done].group], done) }
 
     leader = nodes[leaders[node.group]]
     if leader.group != node.group or rank(node.mark) > rank(leader.mark) {

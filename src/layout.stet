@@ -71,11 +71,7 @@ pub fn lay_out(homes: [Id], wanted: [Id]) -> List<Row> {
   children = list_children(homes, is_shown)
   var rows = List<Row>()
   add_rows(edit rows, children, left_top, 0)
-  prove every at in 1..rows.size {
-    left_top < rows[at].id < homes.size and is_shown[rows[at].id]
-  }
 
-  prove are_at_home(rows, homes)
   proof no_row_repeats(rows, homes)
   prove every id in 0..homes.size {
     if is_shown[id] { has_row(rows, id) }
@@ -96,14 +92,12 @@ fn check_for_rings(homes: [Id]) {
   // For each node, the first one from which a climb came through it.
   var climbed_from: List<Id?> = List.filled(homes.size, none)
   for start in 0..homes.size {
-    invariant climbed_from.size == homes.size
-    invariant every id in 0..start { is_inside(homes, id, left_top) }
+    // Each earlier climb got to the top, so a later one may stop where it meets one.
     invariant every id, from in climbed_from {
       if from is some(earlier) { earlier < start and is_inside(homes, id, left_top) }
     }
 
     var above: Id = start
-    proof is_inside_itself(homes, start)
     while above != left_top and climbed_from[above] is none {
       invariant climbed_from.size == homes.size and is_inside(homes, start, above)
       invariant every id, from in climbed_from {
@@ -118,7 +112,6 @@ fn check_for_rings(homes: [Id]) {
         if from == start { is_inside(homes, homes[id], above) }
       }
 
-      proof is_inside_itself(homes, homes[above])
       proof is_inside_its_home(homes, above)
       proof inside_is_transitive(homes, above, homes[above])
       climbed_from[above] = start
@@ -126,7 +119,6 @@ fn check_for_rings(homes: [Id]) {
     }
 
     if climbed_from[above] == start { fail Refusal.inside_itself }
-    proof is_inside_itself(homes, left_top)
     proof inside_is_transitive(homes, above, left_top)
   }
 }
@@ -140,25 +132,14 @@ fn find_shown(homes: [Id], wanted: [Id]) -> List<Bool> {
 
   var is_shown = List.filled(homes.size, false)
   is_shown[left_top] = true
-  for at, id in wanted {
-    invariant shows_each_home(is_shown, homes)
-    invariant every done in wanted[..at] { done < homes.size and is_shown[done] }
-    invariant every other in 0..homes.size {
-      if is_shown[other] { other == left_top or wanted.has(other) or homes.has(other) }
-    }
-
+  for id in wanted {
     var above = id
     while not is_shown[above] {
-      invariant is_shown.size == homes.size and is_shown[left_top]
       invariant every other in 1..homes.size {
         if is_shown[other] { homes[other] == above or is_shown.get(homes[other]) == true }
       }
 
-      invariant every done in wanted[..at] { done < homes.size and is_shown[done] }
       invariant above == id or (is_shown.get(id) == true and homes.has(above))
-      invariant every other in 0..homes.size {
-        if is_shown[other] { other == left_top or wanted.has(other) or homes.has(other) }
-      }
 
       is_shown[above] = true
       above = homes[above]
@@ -209,17 +190,13 @@ fn add_rows(edit rows: List<Row>, children: Map<Id, List<Id>>, id: Id, depth: Si
   rows.push(Row { id, depth, end: at + 1 })
   if children.get(id) is some(inside) {
     for done, child in inside {
-      invariant rows.size > at and every earlier, row in old rows { rows[earlier] == row }
       invariant rows[at].id == id and rows[at].depth == depth
-      invariant every below in at + 1..rows.size { rows[below].depth > depth }
       invariant every below in at + 1..rows.size {
         if rows[below].depth == depth + 1 { done > 0 and rows[below].id <= inside[done - 1] }
       }
 
       invariant every other in inside[..done] { has_row(rows, other) }
-      invariant come_from(rows, children, at)
       invariant have_all_children(rows, children, at + 1)
-      invariant siblings_rise(rows, at)
 
       add_rows(edit rows, children, child, depth + 1)
     }

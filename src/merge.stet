@@ -42,7 +42,6 @@ pub fn Merge.decide(edit self, take decisions: List<Decision>) -> Bool {
 
   var draft = copy @chosen.value
   for at, decision in decisions {
-    invariant draft.fits(@trees.value)
     invariant draft.changed_only_by(decisions[..at], @trees.value, @chosen.value)
     invariant if decisions[..at].last() is some(:pick(link)) {
       draft.is_latest_pick(@trees.value, link)

@@ -105,12 +105,6 @@ pub fn propose(trees: Sources) -> List<Proposal> {
   index = Index.new(trees)
   var proposals = List<Proposal>()
   for left in 0..trees.right_top {
-    invariant every pair in proposals {
-      belong_together(trees, pair.left, pair.right)
-        and pair.shared == in_both(trees, pair.left, pair.right, false)
-        and pair.total == in_either(trees, pair.left, pair.right, false)
-    }
-
     invariant every done: Id {
       every right: Id {
         if done < left and belong_together(trees, done, right) {

@@ -93,7 +93,6 @@ fn entry_for(merge: Merge, row: Row) -> Entry {
   }
 
   copies = merge.trees.copies(row.id)
-  spec first = entry
   proof combined.merges_stay_in_their_group(
     merge.combined.value, merge.trees.value, merge.chosen.value,
   )
@@ -102,10 +101,6 @@ fn entry_for(merge: Merge, row: Row) -> Entry {
   }
 
   for at, other in copies {
-    invariant entry.depth == first.depth
-      and entry.title == first.title
-      and entry.address == first.address
-    invariant entry.note.starts_with(first.note)
     invariant every done in copies[..at] {
       if merge.combined.fates[done] == :merged(row.id) {
         entry.note.contains(merge.trees.nodes[done].entry.note)
@@ -190,7 +185,6 @@ fn add_section(edit text: Text, merge: Merge, heading: Str, ids: [Id]) {
   text.add("\n{heading}\n")
   if ids.is_empty() { text.add("\nNone.\n") }
   for at, id in ids {
-    invariant text.starts_with(old text)
     invariant every done in ids[..at] { text.contains(describe(merge, done)) }
 
     text.add(describe(merge, id))

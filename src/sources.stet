@@ -106,10 +106,6 @@ fn add_tree(edit nodes: List<Node>, title: Str, take entries: List<Entry>) {
   nodes.push(Node { entry: Entry { depth: 0, title }, parent: none, end: nodes.size + 1 })
   for at, entry in take entries {
     invariant nodes.size == top + 1 + at and open.size >= 1 and open[0] == top
-    invariant every id, node in old nodes { nodes[id] == node }
-    invariant every id in top..nodes.size { (nodes[id].parent is none) == (id == top) }
-    invariant are_below(nodes, top, (old entries)[..at])
-    invariant are_trees(nodes)
     invariant every level, folder in open {
       top <= folder < nodes.size
         and nodes[folder].end == nodes.size
@@ -117,18 +113,11 @@ fn add_tree(edit nodes: List<Node>, title: Str, take entries: List<Entry>) {
         and nodes[folder].entry.address is none
     }
 
-    invariant every id in top..nodes.size {
-      if nodes[id].end == nodes.size {
-        nodes[id].entry.depth >= open.size or open[nodes[id].entry.depth] == id
-      }
-    }
-
     id = nodes.size
     depth = entry.depth + 1
     open.truncate(depth)
     spec before = nodes
     for level, folder in open {
-      invariant nodes.size == id
       invariant every other in 0..id {
         nodes[other].entry == before[other].entry
           and nodes[other].parent == before[other].parent

@@ -8,12 +8,6 @@ proof fn climbing_stays_inside(homes: [Id], id: Id, steps: Steps) {
   claim is_inside(homes, id, climb(homes, id, steps.count))
 }
 
-proof fn is_inside_itself(homes: [Id], id: Id) {
-  claim is_inside(homes, id, id)
-
-  climbing_stays_inside(homes, id, Steps { count: 0 })
-}
-
 proof fn is_inside_its_home(homes: [Id], id: Id) {
   claim if id < homes.size { is_inside(homes, id, homes[id]) }
 
@@ -48,7 +42,6 @@ proof fn inside_is_transitive(homes: [Id], inner: Id, outer: Id) {
     }
   } by {
     climbs_add_up(homes, id, first.count, second.count)
-    climbing_stays_inside(homes, id, Steps { count: first.count + second.count })
   }
 }
 

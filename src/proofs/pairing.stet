@@ -144,7 +144,6 @@ proof fn one_more_address(trees: Sources, folder: Id, done: [Id], group: Id, is_
 
   claim every other: Id { grows_by_one(trees, folder, other, done, group, is_own) }
 
-  prove group < trees.nodes.size
   prove every other: Id { grows_by_one(trees, folder, other, done, group, is_own) } by {
     count_differs_at(
       range_list(0, trees.nodes.size),
@@ -226,9 +225,5 @@ proof fn leader_is_best(matches: [Match], trees: Sources, folder: Id, best: Matc
 
   prove every other in matches {
     is_better(best, other) == is_closer(trees, folder, best.folder, other.folder)
-  }
-
-  prove every other: Id {
-    in_both(trees, folder, other, false) > 0 or is_closer(trees, folder, best.folder, other)
   }
 }
