@@ -96,6 +96,7 @@ fn list_wanted(trees: Sources, chosen: Choices, decided: [Fate]) -> List<Id> {
   }
 
   var wanted = List<Id>()
+  wanted.reserve(decided.size)
   for id, fate in decided {
     if fate is :kept | :disputed { wanted.push(chosen.stand_in(trees, id)) }
   }

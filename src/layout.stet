@@ -89,22 +89,25 @@ fn check_for_rings(homes: [Id]) {
     every id in 0..homes.size { is_inside(homes, id, left_top) }
   }
 
-  // For each node, the first one from which a climb came through it.
-  var climbed_from: List<Id?> = List.filled(homes.size, none)
-  for start in 0..homes.size {
+  // For each folder, the first node from which a climb came through it. None starts at the top.
+  var climbed_from = List.filled(homes.size, left_top)
+  for start in left_top + 1..homes.size {
     // Each earlier climb got to the top, so a later one may stop where it meets one.
     invariant every id, from in climbed_from {
-      if from is some(earlier) { earlier < start and is_inside(homes, id, left_top) }
+      if from != left_top { from < start and is_inside(homes, id, left_top) }
     }
 
-    var above: Id = start
-    while above != left_top and climbed_from[above] is none {
+    invariant every id in 1..start { is_inside(homes, id, left_top) }
+
+    var above = homes[start]
+    proof is_inside_its_home(homes, start)
+    while above != left_top and climbed_from[above] == left_top {
       invariant climbed_from.size == homes.size and is_inside(homes, start, above)
       invariant every id, from in climbed_from {
-        if from is some(first) {
-          first <= start
+        if from != left_top {
+          from <= start
             and id != left_top
-            and is_inside(homes, id, if first == start { above } else { left_top })
+            and is_inside(homes, id, if from == start { above } else { left_top })
         }
       }
 
