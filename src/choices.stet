@@ -62,6 +62,18 @@ pub fn Choices.partner(self, folder: Id) -> Id? { @partners.get(folder) }
 
 // The node that stands for this one in the combined tree. A pair is where its left folder is.
 pub fn Choices.stand_in(self, trees: Sources, id: Id) -> Id {
+  // It's itself, unless it's a right folder that's joined to a left one.
+  claim if @fits(trees) {
+    result
+      == if id == trees.right_top {
+        sources.left_top
+      } else if id > trees.right_top {
+        @partners.get(id) else id
+      } else {
+        id
+      }
+  }
+
   claim if @fits(trees) {
     if trees.is_folder(id) { trees.is_folder(result) } else { result == id }
   }
@@ -72,6 +84,11 @@ pub fn Choices.stand_in(self, trees: Sources, id: Id) -> Id {
 // The combined folder that holds this node. The top holds itself.
 pub fn Choices.home(self, trees: Sources, id: Id) -> Id {
   claim if @fits(trees) { trees.is_folder(result) }
+
+  // A node stays in its original folder until she carries it into another.
+  claim if not @moved_into.has(id) and trees.nodes[id].parent is some(parent) {
+    result == @stand_in(trees, parent)
+  }
 
   @stand_in(trees, @moved_into.get(id) else trees.nodes[id].parent else id)
 }
