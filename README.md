@@ -26,25 +26,41 @@ The tracking parameters are `utm_source`, `gclid`, `fbclid` and the like, and th
 all. `--tracking NAME` adds one, and `--not-tracking NAME` takes one off.
 
 ## What's proved
-- Two addresses that count as the same have all the same parameters, apart from listed ones, and
-  links are grouped as duplicates exactly when their addresses count as the same.
-- Given those groups and your decisions, a link is discarded only if you marked it so, a merged link
-  has a duplicate that's kept, and no address is kept twice. A carried link is merged into another
-  folder's copy only after it has yielded to a pick.
-- There are no results to write while a link is waiting or disputed.
-- Given the counts of shared links, two folders are proposed only if each is a strictly better match
-  for the other than any rival.
+The proofs start from the entries that the reader hands over, and from a list of decisions. They end
+at the entries that are handed to the HTML writer, and at the record's text. They cover calls that
+return, so they don't rule out a crash.
+
+- **Addresses.** Two web or file addresses count as the same exactly when they differ only in
+  trailing slashes, empty parameters, and listed ones that have no `;`. Any other addresses have to
+  be identical. Links are duplicates exactly when their addresses count as the same and aren't blank.
+- **Pairs.** Two folders are proposed exactly when each is a strictly better match for the other than
+  any rival, and has more than half of its addresses in the other. That includes the counting.
+- **Decisions.** A step discards a link, picks a copy or joins two folders only if one of its
+  decisions says so, and a step that's refused changes nothing. After any step or undo, the combined
+  tree, the disputes and the tally are those of the current choices.
+- **Disputes.** A link gives up its folder only for a copy that you picked. Every disputed link is on
+  the list of open disputes, and a pick ends its dispute with that copy kept. Otherwise the first of
+  the copies in one folder is kept.
+- **The collection.** There are no results while a link is waiting or disputed. Once there are, the
+  collection has the address of each link that you didn't discard, or one that counts as the same,
+  and has no address twice, apart from blank ones. Each kept link is there once, directly inside its
+  home folder, with its own title and address and the notes of all that were merged into it.
+- **The record.** It has a description of each link that isn't kept, with a line for its address.
+  How those lines are written, and which heading they come under, are only tested.
 
 ## What's only tested
-- That trailing slashes and tracking parameters are ignored, and that nothing else in an address is.
-- Counting shared links, and that each pair that deserves it is proposed. Both are compared with a
-  slow model.
-- Turning keys into decisions, and those into the tree and the two files. After random decisions,
-  and after a run of the built program on 100,000 links, every original link has to be in exactly
-  one of the files.
-- Reading bookmark files, on samples in the style of Firefox and Safari. No browser has been tried
-  on the output.
+- **Reading and writing HTML.** What's written has to read back the same. The reader is also given
+  samples in the style of Firefox and Safari, and generated addresses in which any `&` may be bare.
+  No browser has been tried on the output.
+- **The rest of what decisions do:** which links a carry takes along, where a moved branch stays
+  after later steps, the names of folders and which are left out. After random decisions, both files
+  are compared with a slow model, which checks each copy, its folder and its lines in the record.
+- That undo restores the earlier choices, and that a duplicate's tags and other attributes survive.
+- **The screens,** and turning keys into decisions. A script also merges 100,000 links through the
+  built program, and every original link has to be in exactly one of the files.
 - That the two files appear together or not at all, on a simulated disk that fails.
 
-At run time, the limits in package.stet let the program only read the two collections and write the
-new folder.
+## What's checked at run time
+- Each step is checked for a folder inside itself, and refused if it has one. The proof that every
+  kept link is in the tree rests on that check, which is proved to refuse only such steps.
+- The limits in package.stet let the program only read the two collections and write the new folder.
