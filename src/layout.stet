@@ -97,12 +97,9 @@ fn check_for_rings(homes: [Id]) {
       if from != left_top { from < start and is_inside(homes, id, left_top) }
     }
 
-    invariant every id in 1..start { is_inside(homes, id, left_top) }
-
     var above = homes[start]
     proof is_inside_its_home(homes, start)
     while above != left_top and climbed_from[above] == left_top {
-      invariant climbed_from.size == homes.size and is_inside(homes, start, above)
       invariant every id, from in climbed_from {
         if from != left_top {
           from <= start

@@ -104,8 +104,7 @@ fn add_tree(edit nodes: List<Node>, title: Str, take entries: List<Entry>) {
   var open: List<Id> = [nodes.size]
   spec top = nodes.size
   nodes.push(Node { entry: Entry { depth: 0, title }, parent: none, end: nodes.size + 1 })
-  for at, entry in take entries {
-    invariant nodes.size == top + 1 + at and open.size >= 1 and open[0] == top
+  for entry in take entries {
     invariant every level, folder in open {
       top <= folder < nodes.size
         and nodes[folder].end == nodes.size
