@@ -104,6 +104,23 @@ test "a file that's cut anywhere in its list is refused" {
   for size in start + 4..firefox.size { expect read(firefox[..size]) fails :cut_short }
 }
 
+test "a file is refused if stray markup would hide a link" {
+  (first, last) = each(
+    (`HREF="a">The <script> element`, "Why </script> ends it"),
+    (`HREF="a">What <!-- does`, "From A --> B"),
+    (`HREF="a>A quote is missing`, "C"),
+  )
+  file = """
+    <DL>
+    <DT><A {first}</A>
+    <DT><A HREF="b">B</A>
+    <DT><A HREF="c">{last}</A>
+    </DL>
+    """
+
+  expect read(file) fails _
+}
+
 test "no entry is more than one level below a folder" (pieces: List<u8>) {
   tags = ["<DL>", "</DL>", "<DT>", "<H3>", "</H3>", "<A HREF=a>", "</A>", "<DD>", "x"]
   file =
