@@ -121,6 +121,34 @@ test "a file is refused if stray markup would hide a link" {
   expect read(file) fails _
 }
 
+// Each drawn entry has a number, and a piece of markup in its address, its title or its note.
+test "no entry is missing from a file that's accepted" (drawn: List<(u8, u8)>, is_escaped: Bool) {
+  strays = [
+    "", "<script>", "</script>", "<title>", "</title>", "<textarea>", "</textarea>", "<plaintext>",
+    "<!--", "-->", "<svg><![CDATA[", "]]>", "<?", "<b", "<b c='", "'", "\"", "\" c=\"x\" d=", ">",
+  ]
+
+  var file = "<DL>\n"
+  for number, (place, choice) in drawn {
+    stray = strays[choice % strays.size]
+    text = if is_escaped { escape(stray) } else { stray }
+    file.add(match place % 4 {
+      0 => "<DT><A ID={number} HREF=\"a{text}\">A</A>\n"
+      1 => "<DT><A ID={number} HREF=\"a\">{text}</A>\n"
+      2 => "<DT><A ID={number} HREF=\"a\">A</A>\n<DD>{text}\n"
+      else => "<DT><H3 ID={number}>{text}</H3>\n<DL>\n</DL>\n"
+    })
+  }
+
+  entries = read(file + "</DL>") catch _ {
+    expect not is_escaped
+    return
+  }
+
+  expect entries.map(entry => entry.attributes[0].1)
+    == List.filled_by(drawn.size, number => "{number}")
+}
+
 test "no entry is more than one level below a folder" (pieces: List<u8>) {
   tags = ["<DL>", "</DL>", "<DT>", "<H3>", "</H3>", "<A HREF=a>", "</A>", "<DD>", "x"]
   file =
