@@ -25,10 +25,15 @@ pub fn Entry.label(self) -> Str {
   }
 }
 
-pub table Problem | message: LogLine {
-  not_utf8        | "it isn't UTF-8 text"
-  not_bookmarks   | "it isn't a bookmark file in HTML, as a browser exports"
-  cut_short       | "it ends in the middle of a list, so links may be missing"
+pub type Problem = not_utf8 | not_bookmarks | cut_short | stray_markup(line: Int)
+
+pub fn Problem.message(self) -> LogLine {
+  match self {
+    :not_utf8 => "it isn't UTF-8 text"
+    :not_bookmarks => "it isn't a bookmark file in HTML, as a browser exports"
+    :cut_short => "it ends in the middle of a list, so links may be missing"
+    :stray_markup(line) => "a stray tag, comment or quote on line {line} hides the links after it"
+  }
 }
 
 // Which part of the latest entry the text between tags belongs to.
@@ -52,8 +57,10 @@ pub fn read(file: [u8]) -> List<Entry> {
   loop {
     start = tokens.position
     token = tokens.next() else break
+    markup = source[start..tokens.position]
+    if hides_an_entry(token, markup) { fail Problem.stray_markup(source[..start].count("\n") + 1) }
     match token {
-      :start(tag) => reader.open(reread(source[start..tokens.position]) else tag)
+      :start(tag) => reader.open(reread(markup) else tag)
       :end(name) => reader.close(name)
       :text(text) => reader.add_text(text)
       :comment(_) => {}
@@ -66,6 +73,21 @@ pub fn read(file: [u8]) -> List<Entry> {
   // A note has no end tag, so it has run on into the next line's indentation.
   for edit entry in reader.entries { entry.note = entry.note.trim() }
   reader.entries
+}
+
+// An unescaped `<script>` or `<!--`, or a quote that isn't closed, makes one token of the entries
+// that follow it.
+fn hides_an_entry(token: html.Token, markup: Str) -> Bool {
+  // A bookmarklet's code may have anything in it, but it's written on its link's own line.
+  suspect = if token is :start(tag) and tag.name == "a" {
+    markup.cut('\n').1 else ""
+  } else {
+    markup
+  }
+
+  lower = suspect.lower_ascii()
+  (_, some(rest)) = lower.cut_text("<dt>") else return false
+  rest.split_text("<dt>").any(item => ["<a", "<h3"].any(tag => item.trim_start().starts_with(tag)))
 }
 
 // Browsers export an address with its `&` unescaped, and HTML lets some references leave out their

@@ -118,7 +118,21 @@ test "a file is refused if stray markup would hide a link" {
     </DL>
     """
 
-  expect read(file) fails _
+  expect read(file) fails :stray_markup(2)
+}
+
+test "markup that hides no link is let through" {
+  code = "javascript:write('<DT><A HREF=x>')"
+  file = """
+    <!-- This file is <b>generated</b>. -->
+    <DL>
+    <DT><A HREF="{code}">Export</A>
+    <DD>For x<y
+    <DT><A HREF="b">&lt;DT&gt;&lt;A&gt;</A>
+    </DL>
+    """
+
+  expect read(file).filter_map(entry => entry.address) == [code, "b"]
 }
 
 // Each drawn entry has a number, and a piece of markup in its address, its title or its note.

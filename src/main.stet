@@ -51,7 +51,7 @@ type Failure { message: LogLine }
 fn load(file: cli.File) -> List<Entry> {
   contents = io.read(file.path()) catch e { fail Failure { message: "can't read {e}" } }
   bookmarks.read(contents) catch problem {
-    fail Failure { message: "can't read {file}: {problem.message}" }
+    fail Failure { message: "can't read {file}: {problem.message()}" }
   }
 }
 

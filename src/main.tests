@@ -55,6 +55,8 @@ fn expect_refusal(arguments: Str, message: Str) {
 test "it says why it can't start" with scenarios {
   with_files(() => {
     write_file("cut.html", "<DL><DT><A HREF=a>")
+    write_file("stray.html", "<DL>\n<DT><A HREF=a><!--</A>\n<DT><A HREF=b>--></A></DL>")
+    expect_refusal("a.html stray.html out", "stray.html: a stray tag, comment or quote on line 2")
     expect_refusal("a.html gone.html out", "gone.html")
     expect_refusal("cut.html b.html out", "cut.html: it ends in the middle of a list")
     expect_refusal("a.html b.html a.html", "can't create the folder a.html")
