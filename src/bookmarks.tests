@@ -17,6 +17,23 @@ const firefox = """
   </DL>
   """
 
+const safari = """
+  <!DOCTYPE NETSCAPE-Bookmark-file-1>
+  <HTML>
+  <Title>Bookmarks</Title>
+  <H1>Bookmarks</H1>
+  <DT><H3 FOLDED>Favorites</H3>
+  <DL><p>
+      <DT><A HREF="https://a.test/">Atlas</A>
+  </DL><p>
+  <DT><A HREF="https://b.test/">Buoys</A>
+  <DT><H3 FOLDED id="com.apple.ReadingList">Reading List</H3>
+  <DL><p>
+      <DT><A HREF="https://c.test/">Currents</A>
+  </DL><p>
+  </HTML>
+  """
+
 test "folders, links, notes and attributes are read" {
   expect read(firefox) == [
     Entry {
@@ -102,6 +119,11 @@ test "other files are refused" {
 test "a file that's cut anywhere in its list is refused" {
   start = firefox.find_bytes("<DL><p>") else panic("it has a list")
   for size in start + 4..firefox.size { expect read(firefox[..size]) fails :cut_short }
+}
+
+test "a Safari file that's cut between its folders is refused" {
+  expect depths(safari) == [0, 1, 0, 0, 1]
+  expect read(safari.cut_text("b.test").0) fails :cut_short
 }
 
 test "a file is refused if stray markup would hide a link" {
