@@ -126,6 +126,14 @@ test "a Safari file that's cut between its folders is refused" {
   expect read(safari.cut_text("b.test").0) fails :cut_short
 }
 
+test "wherever a browser's file is cut, what's accepted has all of its entries" {
+  file = each(firefox, safari)
+  whole = read(file)
+  for size in 0..file.size {
+    expect (read(file[..size]) catch _ { whole }) == whole
+  }
+}
+
 test "a file is refused if stray markup would hide a link" {
   (first, last) = each(
     (`HREF="a">The <script> element`, "Why </script> ends it"),
