@@ -50,9 +50,10 @@ Branches and disputes
   an empty one. Separator lines are dropped.
 
 Files
-- A file that isn't UTF-8, or that ends in the middle of a list, is refused.
-- So is one in which a stray tag, comment or quote would hide an entry, even if it was commented out
-  on purpose. The message gives the line.
+- A file that isn't UTF-8, or that ends in the middle of a list, is refused. Safari's top level has
+  no list, and ends at `</HTML>`.
+- A file is also refused if a stray tag, comment or quote would hide an entry, even one that was
+  commented out on purpose. The message gives the line.
 - In an address or another attribute, an `&` is just an `&` unless it begins a whole HTML reference
   with its `;`. So `&reg_id=5` is a parameter, though HTML would read it as `®_id=5`.
 - The output folder mustn't exist yet, and the one above it must. That's checked at the start. Only

@@ -48,6 +48,13 @@ type Reader {
   field: Field? = none,
   awaits_contents: Bool = false,  // The latest entry is a folder whose <DL> hasn't come yet.
   has_seen_list: Bool = false,
+  has_unlisted_entry: Bool = false,
+  is_in_html: Bool = false,
+}
+
+// Safari has no list around its top level, so only its </HTML> shows that nothing is missing.
+fn Reader.is_at_end(self) -> Bool {
+  @open_lists.is_empty() and not (@has_unlisted_entry and @is_in_html)
 }
 
 // Fails with a Problem. A damaged file is refused, since reading a part of it would lose links.
@@ -68,7 +75,7 @@ pub fn read(file: [u8]) -> List<Entry> {
   }
 
   if not reader.has_seen_list { fail Problem.not_bookmarks }
-  if not reader.open_lists.is_empty() { fail Problem.cut_short }
+  if not reader.is_at_end() { fail Problem.cut_short }
 
   // A note has no end tag, so it has run on into the next line's indentation.
   for edit entry in reader.entries { entry.note = entry.note.trim() }
@@ -118,6 +125,7 @@ fn Reader.open(edit self, tag: html.Tag) {
     "h3" => @begin_entry(tag, none)
     "dd" => @field = :note
     "dt" | "hr" => @field = none
+    "html" => @is_in_html = true
     "br" => @add_text("\n")
     "dl" => {
       @open_lists.push(@awaits_contents)
@@ -131,6 +139,7 @@ fn Reader.open(edit self, tag: html.Tag) {
 fn Reader.close(edit self, name: Str) {
   match name {
     "a" | "h3" => @field = none
+    "html" => @is_in_html = false
     "dl" => {
       if @open_lists.pop() == true { @depth -= 1 }
       (@field, @awaits_contents) = (none, false)
@@ -141,6 +150,7 @@ fn Reader.close(edit self, name: Str) {
 
 fn Reader.begin_entry(edit self, tag: html.Tag, take address: Text?) {
   (@field, @awaits_contents) = (:title, address is none)
+  if @open_lists.is_empty() { @has_unlisted_entry = true }
   attributes = tag.attributes.filter(((name, _)) => name != "href")
   @entries.push(Entry { depth: @depth, title: "", address, attributes })
 }

@@ -134,6 +134,10 @@ test "wherever a browser's file is cut, what's accepted has all of its entries" 
   }
 }
 
+test "a file whose outer list is closed needs no </HTML>" {
+  expect depths("<HTML><DL><DT><A HREF=a>a</A></DL>") == [0]
+}
+
 test "a file is refused if stray markup would hide a link" {
   (first, last) = each(
     (`HREF="a">The <script> element`, "Why </script> ends it"),
