@@ -85,6 +85,11 @@ test "a reference that has its semicolon is decoded, even beside a bare &" {
     == `?a="é'&reg_id=1&reg_id=2&amp;`
 }
 
+test "an address keeps what only looks like a character's name" {
+  address = each("https://a.test/?gclid=1&reg;id=5", "javascript:s.replace(/&nbsp;/g,'')")
+  expect address_read_from(address) == address
+}
+
 test "a bare & stays in any attribute, however it's quoted" {
   expect read("\u{feff}<DL>é<A HREF=?a&reg TAGS='é&copy'>&copy 2020</A></DL>")
     == [Entry { depth: 0, title: "© 2020", address: "?a&reg", attributes: [("tags", "é&copy")] }]
