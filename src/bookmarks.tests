@@ -116,6 +116,16 @@ test "an address is read the same whichever of its & are escaped" (drawn: List<(
   expect address_read_from(written) == address
 }
 
+// Some browsers escape only an address's quotes, and others all that HTML needs.
+test "an address is read as it was before a browser exported it" (drawn: List<u8>) {
+  pieces = [
+    "&", "&", ";", ";", "=", "\"", "<", "é", "x", "&reg", "&nbsp", "&times", "&eacute", "&semi",
+    "&num", "&equals", "&sol", "&period", "&Tab", "&ltimes", "&notin",
+  ]
+  address = "https://a.test/?" + drawn.map(piece => pieces[piece % pieces.size]).join("")
+  expect address_read_from(each(address.replace("\"", "&quot;"), escape(address))) == address
+}
+
 test "other files are refused" {
   expect read(each("", `{"roots": {}}`, "<a href=x>x</a>")) fails :not_bookmarks
   expect read([0xff, 0xfe]) fails :not_utf8
