@@ -67,7 +67,7 @@ pub fn read(file: [u8]) -> List<Entry> {
     markup = source[start..tokens.position]
     if hides_an_entry(token, markup) { fail Problem.stray_markup(source[..start].count("\n") + 1) }
     match token {
-      :start(tag) => reader.open(reread(markup) else tag)
+      :start(tag) => reader.open(tag, markup)
       :end(name) => reader.close(name)
       :text(text) => reader.add_text(text)
       :comment(_) => {}
@@ -97,13 +97,13 @@ fn hides_an_entry(token: html.Token, markup: Str) -> Bool {
   rest.split_text("<dt>").any(item => ["<a", "<h3"].any(tag => item.trim_start().starts_with(tag)))
 }
 
-// Browsers export an address with its `&` unescaped, and HTML lets some references leave out their
-// `;`, so the tokenizer takes `&reg_id=5` for `®_id=5`. This reads a tag again with each such `&`
-// escaped, and returns none if it has none.
-fn reread(markup: Str) -> html.Tag? {
+// Browsers export an address with its `&` unescaped, so the tokenizer takes `&reg_id=5` for
+// `®_id=5`. This reads a tag again with each `&` escaped that `is_bare` picks by what follows it,
+// and returns none if there's none.
+fn reread(markup: Str, is_bare: fn([u8]) -> Bool) -> html.Tag? {
   var escaped = "", done = 0
   for at, byte in markup.bytes {
-    if byte == '&' and is_unended_reference(markup.bytes[at + 1..]) {
+    if byte == '&' and is_bare(markup.bytes[at + 1..]) {
       escaped.add("{markup[done..at]}&amp;")
       done = at + 1
     }
@@ -114,15 +114,26 @@ fn reread(markup: Str) -> html.Tag? {
   tag
 }
 
+// HTML lets some references leave out their `;`, but nothing writes them so.
 fn is_unended_reference(after_ampersand: [u8]) -> Bool {
   html.parse_reference(after_ampersand, true) is some((_, size))
     and after_ampersand[size - 1] != ';'
 }
 
-fn Reader.open(edit self, tag: html.Tag) {
+// In an address, a browser uses a name only for a character that HTML has to escape.
+fn is_address_text(after_ampersand: [u8]) -> Bool {
+  (text, _) = html.parse_reference(after_ampersand, true) else return false
+  is_escape = after_ampersand.starts_with("#") or text is "&" | "<" | ">" | "\"" | "'"
+  not is_escape or is_unended_reference(after_ampersand)
+}
+
+fn Reader.open(edit self, tag: html.Tag, markup: Str) {
   match tag.name {
-    "a" => @begin_entry(tag, copy (tag.get("href") else ""))
-    "h3" => @begin_entry(tag, none)
+    "a" => {
+      link = reread(markup, is_address_text) else tag
+      @begin_entry(tag, markup, copy (link.get("href") else ""))
+    }
+    "h3" => @begin_entry(tag, markup, none)
     "dd" => @field = :note
     "dt" | "hr" => @field = none
     "html" => @is_in_html = true
@@ -148,10 +159,11 @@ fn Reader.close(edit self, name: Str) {
   }
 }
 
-fn Reader.begin_entry(edit self, tag: html.Tag, take address: Text?) {
+fn Reader.begin_entry(edit self, tag: html.Tag, markup: Str, take address: Text?) {
   (@field, @awaits_contents) = (:title, address is none)
   if @open_lists.is_empty() { @has_unlisted_entry = true }
-  attributes = tag.attributes.filter(((name, _)) => name != "href")
+  attributes =
+    (reread(markup, is_unended_reference) else tag).attributes.filter(((name, _)) => name != "href")
   @entries.push(Entry { depth: @depth, title: "", address, attributes })
 }
 

@@ -80,9 +80,14 @@ test "a bare & in an address isn't taken for the start of a character" {
   expect address_read_from(address) == address
 }
 
-test "a reference that has its semicolon is decoded, even beside a bare &" {
-  expect address_read_from("?a=&quot;&eacute;&#39;&amp;reg_id=1&reg_id=2&amp;amp;")
+test "an escape that has its semicolon is decoded, even beside a bare &" {
+  expect address_read_from("?a=&quot;&#233;&#39;&amp;reg_id=1&reg_id=2&amp;amp;")
     == `?a="é'&reg_id=1&reg_id=2&amp;`
+}
+
+test "a character's name is decoded everywhere but in an address" {
+  expect read(`<DL><A HREF="&eacute;" TAGS="&eacute;">&eacute;</A></DL>`)
+    == [Entry { depth: 0, title: "é", address: "&eacute;", attributes: [("tags", "é")] }]
 }
 
 test "an address keeps what only looks like a character's name" {
