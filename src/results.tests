@@ -80,6 +80,18 @@ test "a pair keeps both folders' details under the name that was chosen" {
     == [Entry { ..right[0], attributes: toolbar }]
 }
 
+test "a note survives a merge even if it's a part of a longer one" {
+  left = [
+    Entry { depth: 0, title: "A", note: "Not for sharing" },
+    Entry { depth: 1, title: "a", address: "https://a.test", note: "Cite in chapter 12" },
+  ]
+  right = [Entry { ..left[0], note: "for sharing" }, Entry { ..left[1], note: "Cite in chapter 1" }]
+  var merge = Merge.new(Sources.new("L", left, "R", right, []))
+  expect merge.decide([:pair(1, 4)])
+  expect bookmarks.read(finish(edit merge).collection).map(entry => entry.note)
+    == ["Not for sharing\nfor sharing", "Cite in chapter 12\nCite in chapter 1"]
+}
+
 fn addresses_in(entries: [Entry]) -> List<Text> { entries.filter_map(entry => entry.address) }
 
 fn recorded(section: Str) -> List<Text> {
