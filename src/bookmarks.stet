@@ -225,10 +225,17 @@ fn escape(text: Str) -> Text {
   escaped
 }
 
+// The text has the note, and has each of its lines as a whole line.
+pub spec fn has_note(text: [u8], note: [u8]) -> Bool {
+  text.contains(note)
+    and (note.size == 0 or every line in note.parts('\n') { text.parts('\n').has(line) })
+}
+
 // Adds what a duplicate knows that this entry doesn't: its note, its tags and any other attribute.
 pub fn Entry.absorb(edit self, other: Entry) {
   claim @depth == old @depth and @title == old @title and @address == old @address
-  claim @note.starts_with(old @note) and @note.contains(other.note)
+  claim @note.starts_with(old @note)
+  claim has_note(@note, old @note) and has_note(@note, other.note)
 
   if not @note.contains(other.note) {
     @note.add(if @note.is_empty() { other.note } else { "\n{other.note}" })

@@ -1,5 +1,5 @@
 // What comes out of a finished merge: the collection, and the record of what isn't in it.
-import ./bookmarks { Entry }
+import ./bookmarks { Entry, has_note }
 import ./combined
 import ./layout { Row }
 import ./merge { Merge }
@@ -66,18 +66,23 @@ fn collection(merge: Merge) -> List<Entry> {
   entries
 }
 
-// A link has its own title and address, and the notes of all that were merged into it.
+// A link has its own title and address, and the notes of all that were merged into it. A pair of
+// folders has the notes of both.
 spec fn stands_for(entry: Entry, merge: Merge, row: Row) -> Bool {
   if row.id >= merge.trees.nodes.size { return false }
   own = merge.trees.nodes[row.id].entry
   entry.depth + 1 == row.depth
     and entry.address == own.address
+    and has_note(entry.note, own.note)
+    and (every id, node in merge.trees.nodes {
+      if merge.chosen.partner(row.id) == id { has_note(entry.note, node.entry.note) }
+    })
     and if own.address is not none {
       entry.title == own.title
         and entry.note.starts_with(own.note)
         and every id, fate in merge.combined.fates {
           if fate is :merged(kept) and kept == row.id {
-            entry.note.contains(merge.trees.nodes[id].entry.note)
+            has_note(entry.note, merge.trees.nodes[id].entry.note)
           }
         }
     }
@@ -103,7 +108,7 @@ fn entry_for(merge: Merge, row: Row) -> Entry {
   for at, other in copies {
     invariant every done in copies[..at] {
       if merge.combined.fates[done] == :merged(row.id) {
-        entry.note.contains(merge.trees.nodes[done].entry.note)
+        has_note(entry.note, merge.trees.nodes[done].entry.note)
       }
     }
 
