@@ -27,6 +27,8 @@ Addresses
 - The kept copy has its own title and its address as written. It gains its duplicates' notes and
   tags, and any attribute that it lacks. Of copies in one folder the first is kept, unless `k` picks
   another.
+- A duplicate's note is left out only if the kept note already has it, as whole lines. The same goes
+  for the notes of two paired folders.
 
 Pairs
 - A match is scored by the addresses in both folders, over those in either, counting subfolders. A

@@ -227,6 +227,7 @@ fn escape(text: Str) -> Text {
 
 // The text has the note, and has each of its lines as a whole line.
 pub spec fn has_note(text: [u8], note: [u8]) -> Bool {
+  opaque
   text.contains(note)
     and (note.size == 0 or every line in note.parts('\n') { text.parts('\n').has(line) })
 }
@@ -235,12 +236,12 @@ pub spec fn has_note(text: [u8], note: [u8]) -> Bool {
 pub fn Entry.absorb(edit self, other: Entry) {
   claim @depth == old @depth and @title == old @title and @address == old @address
   claim @note.starts_with(old @note)
-  claim has_note(@note, old @note) and has_note(@note, other.note)
-
-  if not @note.contains(other.note) {
-    @note.add(if @note.is_empty() { other.note } else { "\n{other.note}" })
+  claim has_note(@note, other.note)
+  claim every note: Text {
+    if has_note(old @note, note) { has_note(@note, note) }
   }
 
+  @note = add_note(@note, other.note)
   for (name, value) in other.attributes {
     at = @attributes.find_where(((own, _)) => own == name) else {
       @attributes.push((name, value))
@@ -257,3 +258,25 @@ pub fn Entry.absorb(edit self, other: Entry) {
     }
   }
 }
+
+fn add_note(take notes: Text, note: Str) -> Text {
+  claim result.starts_with(old notes) and has_note(result, note)
+  claim every earlier: Text {
+    if has_note(old notes, earlier) { has_note(result, earlier) }
+  }
+
+  if notes.is_empty() { return note }
+  if note.is_empty() or has_whole_lines(notes, note) { return notes }
+  proof parts_join(notes, '\n', note)
+  notes + "\n" + note
+}
+
+// "Chapter 1" is in "Chapter 12", but it isn't the same note.
+fn has_whole_lines(notes: Str, note: Str) -> Bool {
+  claim if result { has_note(notes, note) }
+
+  lines = notes.split('\n').list()
+  notes.contains(note) and note.split('\n').list().all(line => lines.has(line))
+}
+
+pub proof fn has_itself(note: [u8]) { claim has_note(note, note) }

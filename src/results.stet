@@ -93,6 +93,7 @@ fn entry_for(merge: Merge, row: Row) -> Entry {
 
   namesake = merge.chosen.namesake(row.id)
   var entry = Entry { ..merge.trees.nodes[namesake].entry, depth: row.depth - 1 }
+  proof bookmarks.has_itself(entry.note)
   if merge.chosen.partner(namesake) is some(partner) {
     entry.absorb(merge.trees.nodes[partner].entry)
   }
@@ -105,7 +106,14 @@ fn entry_for(merge: Merge, row: Row) -> Entry {
     if fate is :merged(kept) and kept == row.id { copies.has(id) }
   }
 
+  spec joined = entry
+  prove if merge.trees.is_link(row.id) { joined.note == merge.trees.nodes[row.id].entry.note }
   for at, other in copies {
+    invariant entry.note.starts_with(joined.note)
+    invariant every note: Text {
+      if has_note(joined.note, note) { has_note(entry.note, note) }
+    }
+
     invariant every done in copies[..at] {
       if merge.combined.fates[done] == :merged(row.id) {
         has_note(entry.note, merge.trees.nodes[done].entry.note)
