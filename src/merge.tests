@@ -71,6 +71,22 @@ test "a picked copy stays the kept one when an earlier copy joins it in its fold
   expect merge.kept_copy(merge.at("L/a")) == merge.at("R/a")
 }
 
+test "a pair that was moved by its right folder returns when that's put back" {
+  var merge = Merge.new(both("A[ a ] F[ ]", "X[ x ]"))
+  x = merge.at("R/X")
+  expect merge.decide([:pair(merge.at("L/A"), x), :carry_into(x, merge.at("L/F"))])
+  expect merge.decide([:put_back(x), :carry(x)])
+  expect merge.outline() == "A[ a x ]"
+}
+
+test "a right folder stays where it was carried when its pair is withdrawn" {
+  var merge = Merge.new(both("A[ a ] F[ ]", "X[ x ]"))
+  x = merge.at("R/X")
+  expect merge.decide([:pair(merge.at("L/A"), x), :carry_into(x, merge.at("L/F"))])
+  merge.make(:unpair(x))
+  expect merge.outline() == "F[ A[ a ] X[ x ] ]"
+}
+
 test "no step can put a folder inside itself" {
   var merge = Merge.new(both("A[ a B[ b ] ]", "X[ x Y[ y ] ]"))
   (a, b, x, y) = (merge.at("L/A"), merge.at("L/A/B"), merge.at("R/X"), merge.at("R/X/Y"))
