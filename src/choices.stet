@@ -121,7 +121,8 @@ pub fn Choices.apply(edit self, trees: Sources, decision: Decision) {
   claim match decision {
     :pair(a, b) => fails or @partner(a) == b
     :carry_into(branch, folder) =>
-      fails or @home(trees, @stand_in(trees, branch)) == @stand_in(trees, folder)
+      fails or (@home(trees, @stand_in(trees, branch)) == @stand_in(trees, folder)
+        and @home(trees, branch) == @stand_in(trees, folder))
     :carry(branch) => succeeds
       and every id in trees.leaves_in(branch) { @marks[id] is not :waiting }
     :carry_rest => succeeds

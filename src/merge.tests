@@ -107,6 +107,30 @@ test "folders that nest in opposite orders can both be paired" {
   expect merge.outline() == "A[ a B[ b ] c ]"
 }
 
+test "a branch stays where it's carried until it's put back, paired or not" (
+  left: [u8; 10],
+  right: [u8; 10],
+  steps: List<(u8, u8, u8)>,
+) {
+  var merge = Merge.new(both(generated(left), generated(right)))
+  trees = copy merge.trees.value
+  for (kind, first, second) in steps {
+    decision = any_decision(merge, kind, first, second)
+    _ = merge.decide([decision]) catch _ { continue }
+    :carry_into(branch, folder) = decision else continue
+
+    var alone = copy merge.chosen.value
+    if alone.partner(branch) is not none { alone.apply(trees, :unpair(branch)) }
+    expect alone.home(trees, branch) == alone.stand_in(trees, folder)
+
+    var returned = copy merge.chosen.value
+    returned.apply(trees, :put_back(branch))
+    shown = returned.stand_in(trees, branch)
+    expect returned.home(trees, shown)
+      == trees.nodes[shown].parent.map(parent => returned.stand_in(trees, parent))
+  }
+}
+
 test "the tree has each kept link once, and undo retraces each step" (
   left: [u8; 10],
   right: [u8; 10],
