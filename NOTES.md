@@ -41,6 +41,9 @@ Pairs
 Branches and disputes
 - A carried branch keeps its path, unless `i` carries it into another folder. A step that would put
   a folder inside itself is refused.
+- `i` on either folder of a pair moves the pair, and putting that folder back returns it. If the pair
+  is withdrawn, the left folder stays where the pair was, and so does the right one if `i` was
+  pressed on it.
 - Carrying a paired folder carries its partner too. Discarding affects only the selected branch, so
   a duplicate elsewhere stays.
 - Carrying a branch leaves alone what was discarded inside it, unless that's all of it.

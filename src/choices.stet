@@ -120,8 +120,8 @@ pub fn Choices.apply(edit self, trees: Sources, decision: Decision) {
   // And each decision takes effect.
   claim match decision {
     :pair(a, b) => fails or @partner(a) == b
-    :carry_into(branch, folder) =>
-      fails or (@home(trees, @stand_in(trees, branch)) == @stand_in(trees, folder)
+    :carry_into(branch, folder) => fails
+      or (@home(trees, @stand_in(trees, branch)) == @stand_in(trees, folder)
         and @home(trees, branch) == @stand_in(trees, folder))
     :carry(branch) => succeeds
       and every id in trees.leaves_in(branch) { @marks[id] is not :waiting }
@@ -154,13 +154,16 @@ pub fn Choices.apply(edit self, trees: Sources, decision: Decision) {
     :carry_into(branch, folder) => {
       if trees.is_top(branch) { fail Refusal.top_stays }
       if trees.is_link(folder) { fail Refusal.not_a_folder }
+
+      // A pair goes by its left folder's move, and the right one needs its own once they part.
       @moved_into[@stand_in(trees, branch)] = folder
+      @moved_into[branch] = folder
       @carry(trees, branch)
     }
     :discard(branch) => for id in trees.leaves_in(branch) { @marks[id] = :discarded }
     :put_back(branch) => {
       for id in trees.leaves_in(branch) { @marks[id] = :waiting }
-      @moved_into.retain((id, _) => not branch <= id < trees.nodes[branch].end)
+      @take_back_moves(trees, branch)
     }
     :pick(link) => @pick(trees, link)
   }
@@ -213,6 +216,20 @@ fn Choices.pair(edit self, trees: Sources, a: Id, b: Id) {
   if @partners.has(a) or @partners.has(b) { fail Refusal.already_paired }
   @partners[a] = b
   @partners[b] = a
+}
+
+// Two paired folders that were carried into the same folder return together.
+fn Choices.take_back_moves(edit self, trees: Sources, branch: Id) {
+  moves = copy @moved_into
+  @moved_into.retain((id, folder) => {
+    twin = if @partners.get(id) is some(partner) and moves.get(partner) == folder {
+      partner
+    } else {
+      id
+    }
+
+    not [id, twin].any(half => branch <= half < trees.nodes[branch].end)
+  })
 }
 
 fn Choices.pick(edit self, trees: Sources, link: Id) {

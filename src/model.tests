@@ -96,14 +96,19 @@ fn Model.apply(edit self, decision: Decision) -> Bool {
     :carry_rest => @carry_waiting(@leaves(0) + @leaves(@right_top))
     :carry_into(branch, folder) => {
       if @is_top(branch) or @is_link(folder) { return false }
-      @moves[@joined(branch)] = folder
+      for id in [branch, @joined(branch)] { @moves[id] = folder }
       @carry(branch)
     }
     :discard(branch) => @withdraw(branch, :discarded)
     :put_back(branch) => {
       @withdraw(branch, :waiting)
       for id in @ids() {
-        if @is_within(id, branch) { _ = @moves.swap_remove(id) }
+        if not @is_within(id, branch) { continue }
+        if @pair_of(id) is some(pair) and @moves.get(pair.left) == @moves.get(pair.right) {
+          for half in [pair.left, pair.right] { _ = @moves.swap_remove(half) }
+        }
+
+        _ = @moves.swap_remove(id)
       }
     }
     :pick(link) => {
