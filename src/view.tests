@@ -136,6 +136,13 @@ test "decisions aren't thrown away by one key" {
   expect user.session.has_quit()
 }
 
+test "Ctrl-C asks about quitting from inside another dialog" {
+  var user = Driver.new("a", "b")
+  _ = user.press("a" + each("?", "w"))
+  expect user.press("\x03").contains("Quit without writing?") and not user.session.has_quit()
+  expect user.press("n").contains("2 kept") and not user.session.has_quit()
+}
+
 test "the help lists the keys and the tracking parameters" {
   var user = Driver.new("a", "b")
   expect user.press("?").contains("put it back")
