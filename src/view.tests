@@ -169,3 +169,21 @@ test "no keys break the screen, whatever its size" (
     }
   }
 }
+
+test "after any keys, Ctrl-C asks if there's work to lose, and otherwise quits" (
+  presses: List<u8>,
+) {
+  var user = Driver.new("A[ a b ]", "X[ a b ] c")
+  _ = user.press("")
+  for choice in presses.first_items(20) {
+    events = user.session.active_events()
+    user.session.send_event(events[choice % events.size])
+    _ = user.press("")
+    if user.session.has_quit() { return }
+  }
+
+  has_to_ask = user.app.merge.has_decisions() and not user.press("").contains("Quit without")
+  screen = user.press("\x03")
+  expect user.session.has_quit() != has_to_ask
+  expect not has_to_ask or screen.contains("Quit without")
+}
