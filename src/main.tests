@@ -90,6 +90,15 @@ test "a merge is written, and isn't replaced by the next" with scenarios {
   })
 }
 
+test "Ctrl-C asks first, and a second one ends the program" with scenarios {
+  with_files(() => {
+    app = start_and_decide()
+    press(app, "\x03", "Quit without writing?")
+    app.type_text("\x03")
+    expect app.wait_for_exit(1s) == 130 and read_file("out/bookmarks.html") is none
+  })
+}
+
 test "a write that fails can be tried again" with scenarios {
   with_files(() => {
     app = start_and_decide()

@@ -8,9 +8,14 @@ import ./help_view
 import ./pairings_view
 
 pub fn show(edit app: App) {
-  ui.intercept_keys(_ => {
+  ui.intercept_keys(event => {
     app.notice.clear()
-    false
+
+    // This isn't a shortcut, which a dialog would switch off. A second Ctrl-C ends the program.
+    has_to_ask =
+      event is :key(:char('c'), :ctrl) and app.merge.has_decisions() and app.dialog != :quit
+    if has_to_ask { app.dialog = :quit }
+    has_to_ask
   })
 
   screen_titles(edit app)
@@ -24,11 +29,6 @@ pub fn show(edit app: App) {
   if ui.is_pressed(:char('w'), help: "write") { app.ask_to_write() }
   if ui.is_pressed(:char('q'), help: "quit") {
     if app.merge.has_decisions() { app.dialog = :quit } else { ui.quit() }
-  }
-
-  // In the dialog, a second Ctrl-C ends the program as usual.
-  if app.merge.has_decisions() and app.dialog != :quit and ui.is_pressed(:char('c'), mods: :ctrl) {
-    app.dialog = :quit
   }
 
   ui.label("{app.merge.combined.tally}", style: Style { bold: true })
