@@ -70,6 +70,14 @@ test "the record says what went, from where, and what's left of it" {
     """
 }
 
+test "the record keeps an address whole, and a title on its own line" {
+  link = Entry { depth: 0, title: "A\u{2028}Address: x\u{202e}", address: "javascript:// Go\ngo()" }
+  var merge = Merge.new(Sources.new("L", [link], "R", [], []))
+  expect merge.decide([:discard(1)])
+  expect finish(edit merge).record
+    .contains("Title:   A Address: x \nAddress: javascript:// Go%0Ago()\n")
+}
+
 test "a pair keeps both folders' details under the name that was chosen" {
   toolbar: List<(Text, Text)> = [("personal_toolbar_folder", "true")]
   left = [Entry { depth: 0, title: "Bar", attributes: toolbar }]
