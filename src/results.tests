@@ -78,6 +78,20 @@ test "the record keeps an address whole, and a title on its own line" {
     .contains("Title:   A Address: x \nAddress: javascript:// Go%0Ago()\n")
 }
 
+test "any text is safe to show in the record, and any address can be had back" (drawn: List<u8>) {
+  // These are around the controls, and the separators and marks of direction.
+  chars = drawn.map(code => Char.of(if code < 192 { u32(code) } else { 0x2000 + u32(code - 192) }))
+  text = chars.map(char => "{char else panic("it's in range")}").join("").replace("%", "")
+  link = Entry { depth: 0, title: text, address: "data:{text}", note: "({text})" }
+  var merge = Merge.new(Sources.new(text, [link, link], "R", [], []))
+  lines = finish(edit merge).record.lines().map(line => copy line)
+  expect lines.size == 23 and not lines.join("").chars.any(char => char.is_unsafe_to_print())
+  for name in ["Address: ", "Kept as: "] {
+    written = lines.filter_map(line => line.strip_prefix(name))
+    expect written.map(address => address.percent_decode()) == [link.address]
+  }
+}
+
 test "a pair keeps both folders' details under the name that was chosen" {
   toolbar: List<(Text, Text)> = [("personal_toolbar_folder", "true")]
   left = [Entry { depth: 0, title: "Bar", attributes: toolbar }]
