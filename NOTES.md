@@ -63,6 +63,8 @@ Files
   with its `;`. So `&reg_id=5` is a parameter, though HTML would read it as `®_id=5`.
 - In an address, only numeric references and those for `&`, `<`, `>` and quotes are decoded. Other
   names, such as `&reg;` or `&nbsp;`, stay as they're written.
+- In the record, a control character, a line separator or a mark of direction becomes a space. In an
+  address it's percent-encoded instead.
 - The output folder mustn't exist yet, and the one above it must. That's checked at the start. Only
   its owner can read it.
 - The exit code is 0 after a write or a quit, 1 if it can't start, 2 for a wrong command line and

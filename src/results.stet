@@ -207,13 +207,13 @@ fn add_section(edit text: Text, merge: Merge, heading: Str, ids: [Id]) {
 // Says enough for the user to make the bookmark again, and which copy was kept if there's one.
 fn describe(merge: Merge, id: Id) -> Text {
   claim if merge.trees.nodes[id].entry.address is some(address) {
-    result.contains(field("Address", address))
+    result.contains(address_field("Address", address))
   }
 
   trees = merge.trees.value
   node = trees.nodes[id]
   var lines = "\n" + field("Title", node.entry.title)
-  if node.entry.address is some(address) { lines.add(field("Address", address)) }
+  if node.entry.address is some(address) { lines.add(address_field("Address", address)) }
   lines.add(field("Was in", trees.folder_path(id)))
   if not node.entry.note.is_empty() { lines.add(field("Note", node.entry.note)) }
   for (name, value) in node.entry.attributes {
@@ -222,7 +222,7 @@ fn describe(merge: Merge, id: Id) -> Text {
   }
 
   if merge.kept_copy(id) is some(kept) and trees.nodes[kept].entry.address is some(address) {
-    lines.add(field("Kept as", address) + field("Kept in", merge.home_path(kept)))
+    lines.add(address_field("Kept as", address) + field("Kept in", merge.home_path(kept)))
   }
 
   lines
@@ -230,11 +230,25 @@ fn describe(merge: Merge, id: Id) -> Text {
 
 fn field(name: Str, value: Str) -> Text { "{"{name}:".pad_end(8)} {one_line(value)}\n" }
 
+// A space in place of a character would make it another address.
+fn address_field(name: Str, address: Str) -> Text {
+  var encoded = ""
+  for char in address.chars {
+    if char.is_unsafe_to_print() {
+      encoded.add("{char}".percent_encode())
+    } else {
+      encoded.push_char(char)
+    }
+  }
+
+  field(name, encoded)
+}
+
 // Titles come from web pages, so one mustn't add lines to the record or send a terminal commands.
 fn one_line(text: Str) -> Text {
   var line = ""
   for char in text.chars {
-    line.push_char(if Int(char) is 0..=0x1f | 0x7f..=0x9f { ' ' } else { char })
+    line.push_char(if char.is_unsafe_to_print() { ' ' } else { char })
   }
 
   line

@@ -86,8 +86,10 @@ test "any text is safe to show in the record, and any address can be had back" (
   var merge = Merge.new(Sources.new(text, [link, link], "R", [], []))
   lines = finish(edit merge).record.lines().map(line => copy line)
   expect lines.size == 23 and not lines.join("").chars.any(char => char.is_unsafe_to_print())
+
+  // One of the six lines at the top begins with the file's name, whatever that is.
   for name in ["Address: ", "Kept as: "] {
-    written = lines.filter_map(line => line.strip_prefix(name))
+    written = lines[6..].filter_map(line => line.strip_prefix(name))
     expect written.map(address => address.percent_decode()) == [link.address]
   }
 }
