@@ -66,6 +66,9 @@ pub fn Combined.new(trees: Sources, chosen: Choices) -> Combined {
   proved require chosen.fits(trees)
 
   claim if succeeds { result.follows(trees, chosen) }
+  claim if fails {
+    layout.has_ring(standings_of(trees, chosen).map(standing => standing.home))
+  }
 
   standings = List.filled_by(trees.nodes.size, id => Standing {
     group: trees.groups[id],

@@ -46,7 +46,7 @@ spec fn is_inside(homes: [Id], id: Id, folder: Id) -> Bool {
   any steps: Steps { steps.count >= 0 and climb(homes, id, steps.count) == folder }
 }
 
-spec fn has_ring(homes: [Id]) -> Bool {
+pub spec fn has_ring(homes: [Id]) -> Bool {
   any id in 1..homes.size { is_inside(homes, homes[id], id) }
 }
 

@@ -243,6 +243,8 @@ pub fn Sources.top(self, side: Side) -> Id {
 }
 
 pub fn Sources.side(self, id: Id) -> Side {
+  claim id >= @nodes.size or @top(result) <= id < @nodes[@top(result)].end
+
   if id < @right_top { :left } else { :right }
 }
 
