@@ -267,7 +267,6 @@ fn add_note(take notes: Text, note: Str) -> Text {
 
   if notes.is_empty() { return note }
   if note.is_empty() or has_whole_lines(notes, note) { return notes }
-  proof parts_join(notes, '\n', note)
   notes + "\n" + note
 }
 
