@@ -6,7 +6,14 @@
 - The spec speaks of "listed tracking parameters" and gives no list. The program has one built in,
   which the command line can change.
 - "Each is the other's best match" leaves ties open. A folder with two equally good matches has no
-  best one, so neither is proposed.
+  best one, so neither is proposed. That includes a folder of only subfolders and a parent that
+  holds nothing else, which tie. The inner one could win instead.
+- Discarding a branch also discards a link that was carried out of it earlier, even with `i`. The
+  record lists it. Such a link could be spared instead, as carrying spares what was discarded.
+- A browser may export an address unescaped, so `&amp;`, `&lt;` or `&#5;` in one could be meant as
+  it's written. The program decodes those. So `?gclid=1&lt;id=5` is read as one tracking parameter,
+  and is merged with `?gclid=1&lt;id=6`, which the record lists. Leaving them as written would
+  damage the addresses of every escaped file.
 
 ## Rules that must always hold
 1. I never lose a link unawares. Each one is kept, merged with its duplicate, or discarded by me,
@@ -41,11 +48,11 @@ Pairs
 Branches and disputes
 - A carried branch keeps its path, unless `i` carries it into another folder. A step that would put
   a folder inside itself is refused.
-- `i` on either folder of a pair moves the pair, and putting that folder back returns it. If the pair
-  is withdrawn, the left folder stays where the pair was, and so does the right one if `i` was
-  pressed on it.
-- Carrying a paired folder carries its partner too. Discarding affects only the selected branch, so
-  a duplicate elsewhere stays.
+- `i` on either folder of a pair moves the pair, and putting that folder back returns it. If the
+  pair is withdrawn, the left folder stays where the pair was. The right one goes where it was last
+  put by an `i` on itself, or else to its original place.
+- Carrying a paired folder carries its partner too, but carrying a folder above it doesn't.
+  Discarding affects only the selected branch, so a duplicate elsewhere stays.
 - Carrying a branch leaves alone what was discarded inside it, unless that's all of it.
 - A dispute opens again if another copy is carried to another folder after the pick. One that's
   carried to the same folder merges into the picked copy. If the picked copy is discarded or put
@@ -59,10 +66,9 @@ Files
   no list, and ends at `</HTML>`.
 - A file is also refused if a stray tag, comment or quote would hide an entry, even one that was
   commented out on purpose. The message gives the line.
-- In an address or another attribute, an `&` is just an `&` unless it begins a whole HTML reference
-  with its `;`. So `&reg_id=5` is a parameter, though HTML would read it as `®_id=5`.
-- In an address, only numeric references and those for `&`, `<`, `>` and quotes are decoded. Other
-  names, such as `&reg;` or `&nbsp;`, stay as they're written.
+- In an attribute, an `&` is just an `&` unless it begins a whole HTML reference with its `;`. In an
+  address, that also has to be numeric, or stand for `&`, `<`, `>` or a quote. So `&reg_id=5` and
+  `&reg;id=5` stay as they're written, though HTML would read `®` there.
 - In the record, a control character, a line separator or a mark of direction becomes a space. In an
   address it's percent-encoded instead.
 - The output folder mustn't exist yet, and the one above it must. That's checked at the start. Only

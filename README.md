@@ -44,17 +44,21 @@ return, so they don't rule out a crash.
 - **The collection.** There are no results while a link is waiting or disputed. Once there are, the
   collection has the address of each link that you didn't discard, or one that counts as the same,
   and has no address twice, apart from blank ones. Each kept link is there once, directly inside its
-  home folder, with its own title and address and the notes of all that were merged into it.
-- **The record.** It has a description of each link that isn't kept, with a line for its address.
-  How those lines are written, and which heading they come under, are only tested.
+  home folder, with its own title and address and the notes of all that were merged into it, as
+  whole lines. A pair of folders has the notes of both.
+- **The record.** It has a description of each link that isn't kept. What a description says,
+  including the address, which heading it comes under, and that two identical ones are both there,
+  are only tested.
 
 ## What's only tested
 - **Reading and writing HTML.** What's written has to read back the same. The reader is also given
   samples in the style of Firefox and Safari, and generated addresses in which any `&` may be bare.
-  No browser has been tried on the output.
-- **The rest of what decisions do:** which links a carry takes along, where a moved branch stays
-  after later steps, the names of folders and which are left out. After random decisions, both files
-  are compared with a slow model, which checks each copy, its folder and its lines in the record.
+  A file that's cut short, or has stray markup, has to give every entry or be refused. No browser
+  has been tried on the output, and the samples are written by hand.
+- **The rest of what decisions do:** that a valid step is accepted, which links a carry takes along,
+  where a moved branch stays after later steps, the names of folders and which are left out. After
+  random decisions, both files are compared with a slow model, which checks each copy, its folder
+  and its lines in the record.
 - That undo restores the earlier choices, and that a duplicate's tags and other attributes survive.
 - **The screens,** and turning keys into decisions. A script also merges 100,000 links through the
   built program, and every original link has to be in exactly one of the files.
