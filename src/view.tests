@@ -1,5 +1,8 @@
 // A Session runs the view with no terminal.
 import ./samples
+import ./sources
+import ./results
+import ./bookmarks
 
 const down = "\x1b[B"
 const right = "\x1b[C"
@@ -186,4 +189,117 @@ test "after any keys, Ctrl-C asks if there's work to lose, and otherwise quits" 
   screen = user.press("\x03")
   expect user.session.has_quit() != has_to_ask
   expect not has_to_ask or screen.contains("Quit without")
+}
+
+fn with_old_folders() -> Driver {
+  Driver.new(
+    "Thesis[ Paper ] Old[ Keeper Junk Maps[ Atlas ] ]",
+    "Extra Attic[ Spare Charts[ Tides ] ]",
+  )
+}
+
+fn Driver.at(self, path: Str) -> sources.Id { samples.find(@app.merge.trees.value, path) }
+
+// Tabs to the node's tree, selects it, and types the keys.
+fn Driver.press_on(edit self, path: Str, keys: Str) -> Text {
+  pane: app.Pane = if path.starts_with("L") { :left } else { :right }
+  @app.outline(pane).go_to(@at(path))
+  _ = @press("")
+  while @session.focused_name() != pane.name { _ = @press("\t") }
+  @press(keys)
+}
+
+fn Driver.place_in_thesis(edit self, path: Str) {
+  _ = @press_on("L/Thesis", "c")
+  @app.outline(:combined).go_to(@at("L/Thesis"))
+  _ = @press_on(path, "i")
+}
+
+fn Driver.discarded(self) -> List<Text> {
+  ids = @app.merge.trees.links_in(0) + @app.merge.trees.links_in(@at("R"))
+  ids.filter(id => @app.merge.combined.fates[id] is :discarded).map(id => copy @app.merge.title(id))
+}
+
+test "a link that was placed is spared when its folder is discarded" {
+  var user = with_old_folders()
+  user.place_in_thesis("L/Old/Keeper")
+  screen = user.press_on("L/Old", "x")
+  expect screen.contains("3 waiting, 0 disputed, 2 kept, 0 merged, 2 discarded")
+  expect screen.contains("1 link was spared")
+
+  _ = user.press("awy")
+  files = results.Results.of_merge(user.app.merge) else panic("nothing is left to decide")
+  expect bookmarks.read(files.collection)
+    == samples.entries("Thesis[ Paper Keeper ] Extra Attic[ Spare Charts[ Tides ] ]")
+  (links, some(folders)) = files.record.cut_text("FOLDERS LEFT OUT") else panic("it has those")
+  expect titles_in(links.cut_text("LINKS MERGED").0) == ["Junk", "Atlas"]
+  expect titles_in(folders) == ["Old", "Maps"]
+}
+
+fn titles_in(section: Str) -> List<Str> {
+  section.lines().filter_map(line => line.strip_prefix("Title:   "))
+}
+
+test "a subfolder that was placed is spared each time, until it's discarded itself" {
+  var user = with_old_folders()
+  user.place_in_thesis("L/Old/Maps")
+  for _ in 0..2 {
+    screen = user.press_on("L/Old", "x")
+    expect user.discarded() == ["Keeper", "Junk"] and screen.contains("1 link was spared")
+    expect user.home_of("L/Old/Maps/Atlas") == "Combined / Thesis / Maps"
+  }
+
+  expect not user.press_on("L/Old/Maps", "x").contains("spared")
+  expect user.discarded() == ["Keeper", "Junk", "Atlas"]
+  _ = user.press("u")
+  expect user.home_of("L/Old/Maps/Atlas") == "Combined / Thesis / Maps"
+}
+
+test "a link that was placed is spared when its whole collection is discarded" {
+  var user = with_old_folders()
+  user.place_in_thesis("R/Attic/Charts/Tides")
+  _ = user.press_on("R", "x")
+  expect user.discarded() == ["Extra", "Spare"]
+  expect user.home_of("R/Attic/Charts/Tides") == "Combined / Thesis"
+}
+
+test "a link that was put back isn't spared" {
+  var user = with_old_folders()
+  user.place_in_thesis("L/Old/Keeper")
+  _ = user.press("ba")
+  screen = user.press_on("L/Old", "x")
+  expect screen.contains("0 waiting, 0 disputed, 4 kept, 0 merged, 3 discarded")
+  expect not screen.contains("spared")
+}
+
+test "both folders of a pair are spared, whichever was placed" {
+  var user = with_old_folders()
+  _ = user.press_on("L/Old/Maps", "")
+  _ = user.press_on("R/Attic/Charts", "p")
+  user.place_in_thesis(each("L/Old/Maps", "R/Attic/Charts"))
+  _ = user.press_on("R/Attic", "x")
+  expect user.discarded() == ["Spare"]
+  _ = user.press_on("L/Old", "x")
+  for link in ["L/Old/Maps/Atlas", "R/Attic/Charts/Tides"] {
+    expect user.home_of(link) == "Combined / Thesis / Maps"
+  }
+}
+
+test "the count of what's spared leaves out folders, and links that were already discarded" {
+  var user = Driver.new("Thesis[ a ] Old[ b Maps[ c d e Empty[ ] ] ]", "")
+  user.place_in_thesis("L/Old/Maps")
+  _ = user.press_on("L/Old/Maps/c", "x")
+  _ = user.press_on("L/Old/Maps/d", "b")
+  screen = user.press_on("L/Old", "x")
+  expect screen.contains("1 waiting, 0 disputed, 2 kept, 0 merged, 2 discarded")
+  expect screen.contains("2 links were spared")
+}
+
+test "a link that was placed is discarded by x on itself, or on its dispute" {
+  var user = Driver.new("Thesis[ a ] Old[ b ]", "b")
+  user.place_in_thesis("L/Old/b")
+  expect not user.press("x").contains("spared") and user.discarded() == ["b"]
+  expect not user.press_on("L/Old", "x").contains("spared")
+  expect user.press("ua3").contains("2 disputed")
+  expect user.press("x").contains("0 disputed") and user.discarded() == ["b", "b"]
 }
