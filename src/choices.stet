@@ -117,19 +117,34 @@ pub fn Choices.apply(edit self, trees: Sources, decision: Decision) {
   // Nothing else moves a node.
   claim decision is :carry_into(_, _) | :put_back(_) or identical(@moved_into, old @moved_into)
 
+  // A link that she placed stays placed until she puts it back, and while it is, no decision about
+  // another node discards it.
+  claim every link, _ in old @moved_into {
+    if link < trees.nodes.size and trees.is_link(link) {
+      (@moved_into.has(link) or decision.may_mark(trees, link, :waiting))
+        and if @marks[link] is :discarded {
+          (old @marks)[link] is :discarded or decision == :discard(link)
+        }
+    }
+  }
+
   // And each decision takes effect.
   claim match decision {
     :pair(a, b) => fails or @partner(a) == b
     :carry_into(branch, folder) => fails
       or (@home(trees, @stand_in(trees, branch)) == @stand_in(trees, folder)
-        and @home(trees, branch) == @stand_in(trees, folder))
+        and @home(trees, branch) == @stand_in(trees, folder)
+        and @moved_into.has(branch))
     :carry(branch) => succeeds
       and every id in trees.leaves_in(branch) { @marks[id] is not :waiting }
     :carry_rest => succeeds
       and every id, mark in @marks { not trees.is_leaf(id) or mark is not :waiting }
-    :discard(branch) => succeeds
-      and every id in trees.leaves_in(branch) { @marks[id] is :discarded }
-    :put_back(branch) => succeeds and every id in trees.leaves_in(branch) { @marks[id] is :waiting }
+    :discard(branch) => succeeds and every id in trees.leaves_in(branch) {
+      @marks[id] == if @spares(trees, branch, id) { (old @marks)[id] } else { Mark.discarded }
+    }
+    :put_back(branch) => succeeds
+      and (every id in trees.leaves_in(branch) { @marks[id] is :waiting })
+      and every id in branch..trees.nodes[branch].end { not @moved_into.has(id) }
     :pick(link) => succeeds and @is_latest_pick(trees, link)
     :unpair(folder) => fails or @partner(folder) is none
     :swap_name(_) => true
@@ -183,6 +198,15 @@ pub spec fn Decision.may_mark(self, trees: Sources, id: Id, mark: Mark) -> Bool 
       and id < trees.nodes.size
       and trees.groups[link] == trees.groups[id]
     :carried => self is :carry(_) | :carry_rest | :carry_into(_, _)
+  }
+}
+
+// This node is, or is inside, one below the branch that she placed, or whose partner she placed.
+spec fn Choices.spares(self, trees: Sources, branch: Id, id: Id) -> Bool {
+  id < trees.nodes.size and any placed in branch + 1..id + 1 {
+    id < trees.nodes[placed].end
+      and (@moved_into.has(placed)
+        or (@partners.get(placed) is some(half) and @moved_into.has(half)))
   }
 }
 

@@ -99,9 +99,10 @@ fn Model.apply(edit self, decision: Decision) -> Bool {
       for id in [branch, @joined(branch)] { @moves[id] = folder }
       @carry(branch)
     }
-    :discard(branch) => @withdraw(branch, :discarded)
+    :discard(branch) =>
+      @withdraw(@leaves(branch).filter(id => not @is_spared(id, branch)), :discarded)
     :put_back(branch) => {
-      @withdraw(branch, :waiting)
+      @withdraw(@leaves(branch), :waiting)
       for id in @ids() {
         if not @is_within(id, branch) { continue }
         if @pair_of(id) is some(pair) and @moves.get(pair.left) == @moves.get(pair.right) {
@@ -139,8 +140,14 @@ fn Model.carry_waiting(edit self, leaves: [Id]) {
   }
 }
 
-fn Model.withdraw(edit self, branch: Id, status: Status) {
-  leaves = @leaves(branch)
+// Whether something was placed on the way up from this node to the branch that's discarded.
+fn Model.is_spared(self, id: Id, branch: Id) -> Bool {
+  if id == branch { return false }
+  halves = if @pair_of(id) is some(pair) { [pair.left, pair.right] } else { [id, id] }
+  halves.any(half => @moves.has(half)) or @is_spared(@nodes[id].parent else branch, branch)
+}
+
+fn Model.withdraw(edit self, leaves: [Id], status: Status) {
   for id in leaves { @status[id] = status }
   @picks.retain(pick => not leaves.has(pick.link))
   for edit pick in @picks { pick.passed_over.retain(id => not leaves.has(id)) }
