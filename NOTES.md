@@ -8,8 +8,6 @@
 - "Each is the other's best match" leaves ties open. A folder with two equally good matches has no
   best one, so neither is proposed. That includes a folder of only subfolders and a parent that
   holds nothing else, which tie. The inner one could win instead.
-- Discarding a branch also discards a link that was carried out of it earlier, even with `i`. The
-  record lists it. Such a link could be spared instead, as carrying spares what was discarded.
 - A browser may export an address unescaped, so `&amp;`, `&lt;` or `&#5;` in one could be meant as
   it's written. The program decodes those. So `?gclid=1&lt;id=5` is read as one tracking parameter,
   and is merged with `?gclid=1&lt;id=6`, which the record lists. Leaving them as written would
@@ -23,6 +21,7 @@
 4. Two folders are proposed as a pair only when each is the other's best match, and they're joined
    only when I say so.
 5. My original files are never changed, and I never get a collection without its record.
+6. A link that I placed with `i` is never discarded by an `x` on a folder that it came from.
 
 ## Other rules
 Addresses
@@ -53,6 +52,13 @@ Branches and disputes
   put by an `i` on itself, or else to its original place.
 - Carrying a paired folder carries its partner too, but carrying a folder above it doesn't.
   Discarding affects only the selected branch, so a duplicate elsewhere stays.
+- `x` on a folder or a top leaves as it is each link or subfolder below it that was placed with `i`,
+  anywhere, with all that the subfolder holds. It discards the rest, even if `c` or `a` carried it.
+  `x` on the placed link or subfolder itself discards it, and so does `x` on its dispute.
+- Something counts as placed until it's put back. Both folders of a pair do while either one does,
+  so putting back the one that wasn't moved ends it for neither. A left folder that stays where its
+  withdrawn pair was placed still counts.
+- The number of links that were spared leaves out those that were already discarded.
 - Carrying a branch leaves alone what was discarded inside it, unless that's all of it.
 - A dispute opens again if another copy is carried to another folder after the pick. One that's
   carried to the same folder merges into the picked copy. If the picked copy is discarded or put

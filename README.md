@@ -13,7 +13,8 @@ There are three screens. `?` explains every key, and `u` undoes a step.
 
 1. **Pairings.** Enter accepts a proposed pair of folders, and `s` swaps which name it keeps.
 2. **Branches.** `c` carries a branch or a link into the combined tree, and `x` discards it. `a`
-   carries all that's still waiting.
+   carries all that's still waiting. `i` places it in the folder that's selected in Combined. `x` on
+   a folder spares whatever you placed from inside it, and says how many links that is.
 3. **Disputes.** A link that was carried to different folders needs one home. Left and Right choose
    it, and Enter picks it.
 
@@ -38,6 +39,9 @@ return, so they don't rule out a crash.
 - **Decisions.** A step discards a link, picks a copy or joins two folders only if one of its
   decisions says so, and a step that's refused changes nothing. After any step or undo, the combined
   tree, the disputes and the tally are those of the current choices.
+- **Discarding.** It takes exactly the branch's links that aren't placed, or inside a subfolder that's
+  placed or paired with a placed one. A link that you placed stays placed until it's put back, and
+  until then no decision about anything else discards it.
 - **Disputes.** A link gives up its folder only for a copy that you picked. Every disputed link is on
   the list of open disputes, and a pick ends its dispute with that copy kept. Otherwise the first of
   the copies in one folder is kept.
@@ -56,12 +60,13 @@ return, so they don't rule out a crash.
   A file that's cut short, or has stray markup, has to give every entry or be refused. No browser
   has been tried on the output, and the samples are written by hand.
 - **The rest of what decisions do:** that a valid step is accepted, which links a carry takes along,
-  where a moved branch stays after later steps, the names of folders and which are left out. After
-  random decisions, both files are compared with a slow model, which checks each copy, its folder
-  and its lines in the record.
+  where a moved branch stays after later steps, how long a folder counts as placed, the names of
+  folders and which are left out. After random decisions, both files are compared with a slow model,
+  which checks each copy, its folder and its lines in the record.
 - That undo restores the earlier choices, and that a duplicate's tags and other attributes survive.
-- **The screens,** and turning keys into decisions. A script also merges 100,000 links through the
-  built program, and every original link has to be in exactly one of the files.
+- **The screens,** including the count of spared links, and turning keys into decisions. A script
+  also merges 100,000 links through the built program, and every original link has to be in exactly
+  one of the files.
 - That the two files appear together or not at all, on a simulated disk that fails.
 
 ## What's checked at run time

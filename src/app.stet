@@ -71,6 +71,15 @@ pub fn App.decide(edit self, take decisions: List<Decision>) {
   if has_changed { @show_combined() } else { @notice = "That changes nothing." }
 }
 
+pub fn App.discard(edit self, branch: Id) {
+  @decide([:discard(branch)])
+  spared = @merge.trees.links_in(branch).count(id => @merge.chosen.marks[id] is not :discarded)
+  if spared > 0 {
+    @notice =
+      "{spared.with_noun("link was", "links were")} spared, since x leaves what you placed with i."
+  }
+}
+
 pub fn App.toggle_pair(edit self, left: Id, right: Id) {
   @decide([if @merge.chosen.partner(left) == right { :unpair(left) } else { :pair(left, right) }])
 }

@@ -56,7 +56,7 @@ fn source_keys(edit app: App, pane: Pane) {
     ])
   }
 
-  if ui.is_pressed(:char('x'), help: "discard") { app.decide([:discard(id)]) }
+  if ui.is_pressed(:char('x'), help: "discard") { app.discard(id) }
   if ui.is_pressed(:char('b'), help: "put back") { app.decide([:put_back(id)]) }
   if ui.is_pressed(:char('p'), help: "pair") {
     app.toggle_pair(app.selected(:left), app.selected(:right))

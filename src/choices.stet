@@ -9,7 +9,7 @@ pub type Decision =
   | carry(Id)           // a branch
   | carry_rest          // all that's waiting
   | carry_into(Id, Id)  // a branch, and the combined folder to put it in
-  | discard(Id)         // a branch
+  | discard(Id)         // a branch, apart from what she placed from inside it
   | put_back(Id)        // a branch, so that it's waiting again
   | pick(Id)            // the copy of an address to keep
 
@@ -27,7 +27,7 @@ pub type Choices {
   pub readonly marks: List<Mark>,
   partners: Map<Id, Id> = Map(),    // in both directions
   named_by_right: Set<Id> = Set(),  // pairs, by their left folders
-  moved_into: Map<Id, Id> = Map(),
+  moved_into: Map<Id, Id> = Map(),  // what she has placed with `carry_into`, and where
 }
 
 pub Choices is Equal
@@ -144,7 +144,7 @@ pub fn Choices.apply(edit self, trees: Sources, decision: Decision) {
     }
     :put_back(branch) => succeeds
       and (every id in trees.leaves_in(branch) { @marks[id] is :waiting })
-      and every id in branch..trees.nodes[branch].end { not @moved_into.has(id) }
+      and every id, _ in @moved_into { not branch <= id < trees.nodes[branch].end }
     :pick(link) => succeeds and @is_latest_pick(trees, link)
     :unpair(folder) => fails or @partner(folder) is none
     :swap_name(_) => true
@@ -175,7 +175,7 @@ pub fn Choices.apply(edit self, trees: Sources, decision: Decision) {
       @moved_into[branch] = folder
       @carry(trees, branch)
     }
-    :discard(branch) => for id in trees.leaves_in(branch) { @marks[id] = :discarded }
+    :discard(branch) => @discard(trees, branch)
     :put_back(branch) => {
       for id in trees.leaves_in(branch) { @marks[id] = :waiting }
       @take_back_moves(trees, branch)
@@ -242,8 +242,55 @@ fn Choices.pair(edit self, trees: Sources, a: Id, b: Id) {
   @partners[b] = a
 }
 
+fn Choices.discard(edit self, trees: Sources, branch: Id) {
+  claim identical(self, Choices { ..old self, marks: @marks }) and @marks.size == (old @marks).size
+  claim branch < trees.nodes.size and every id, was in old @marks {
+    @marks[id]
+      == if branch <= id < trees.nodes[branch].end
+          and trees.is_leaf(id)
+          and not @spares(trees, branch, id) {
+            Mark.discarded
+          } else {
+            was
+          }
+  }
+
+  var spared_until = branch
+  for id in branch..trees.nodes[branch].end {
+    invariant every later in id..trees.nodes.size {
+      (later < spared_until)
+        == any placed in branch + 1..id { @is_placed(placed) and later < trees.nodes[placed].end }
+    }
+
+    invariant every other, was in old @marks {
+      @marks[other]
+        == if branch <= other < id and trees.is_leaf(other) and not @spares(trees, branch, other) {
+          Mark.discarded
+        } else {
+          was
+        }
+    }
+
+    if id != branch and @is_placed(id) { spared_until = max(spared_until, trees.nodes[id].end) }
+    if id >= spared_until and trees.is_leaf(id) { @marks[id] = :discarded }
+  }
+}
+
+fn Choices.is_placed(self, id: Id) -> Bool {
+  @moved_into.has(id) or (@partner(id) is some(partner) and @moved_into.has(partner))
+}
+
 // Two paired folders that were carried into the same folder return together.
 fn Choices.take_back_moves(edit self, trees: Sources, branch: Id) {
+  claim identical(self, Choices { ..old self, moved_into: @moved_into })
+  claim every id, folder in @moved_into {
+    (old @moved_into).get(id) == folder and not branch <= id < trees.nodes[branch].end
+  }
+
+  claim every id, _ in old @moved_into {
+    @moved_into.has(id) or @partners.has(id) or branch <= id < trees.nodes[branch].end
+  }
+
   moves = copy @moved_into
   @moved_into.retain((id, folder) => {
     twin = if @partners.get(id) is some(partner) and moves.get(partner) == folder {

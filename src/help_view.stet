@@ -10,7 +10,8 @@ const guide = """
   2 Branches: Tab changes tree, and Right and Left open and close
     c  carry a branch or a link                a  carry all that's waiting
     i  carry it into the folder that's selected in Combined
-    x  discard it                              b  put it back
+    x  discard it, but spare what's inside that you placed with i
+    b  put it back
     p  pair or unpair the folders selected in Left and Right
     k  keep this copy of a duplicate           n  next waiting link
 
