@@ -303,3 +303,10 @@ test "a link that was placed is discarded by x on itself, or on its dispute" {
   expect user.press("ua3").contains("2 disputed")
   expect user.press("x").contains("0 disputed") and user.discarded() == ["b", "b"]
 }
+
+test "x goes to the tree that had the focus before she left Branches" {
+  var user = with_old_folders()
+  _ = user.press("{down}\t{down}{down}" + each("32", "12", "3w") + "x")
+  expect user.discarded() == ["Spare", "Tides"]
+  expect user.app.merge.combined.fates[user.at("L/Thesis/Paper")] is :waiting
+}
