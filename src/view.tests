@@ -310,3 +310,34 @@ test "x goes to the tree that had the focus before she left Branches" {
   expect user.discarded() == ["Spare", "Tides"]
   expect user.app.merge.combined.fates[user.at("L/Thesis/Paper")] is :waiting
 }
+
+test "only Tab or a click moves the focus to another tree" (steps: [(u8, u8); 30]) {
+  keys = ["\t", "\t", "1", "2", "2", "3", "w", "?", "\x1b", "n", "a"]
+  var user = Driver.new("A[ a b ] d", "X[ a b ] Y[ c d ]"), focused: Text? = "left"
+  _ = user.press("")
+  for (kind, choice) in steps {
+    was_on_trees = user.is_on_trees()
+    var may_move = false
+    match kind % 8 {
+      0 => user.session.resize((choice + 1, choice % 40 + 1))
+      1 | 2 => {
+        events = user.session.active_events()
+        event = events[choice % events.size]
+        may_move = event is :key(:tab, _) or event is not :key(_, _)
+        user.session.send_event(event)
+      }
+      else => {
+        may_move = keys[choice % keys.size] == "\t"
+        user.session.send_keys(keys[choice % keys.size])
+      }
+    }
+
+    _ = user.press("")
+    if user.session.has_quit() { return }
+    if not user.is_on_trees() { continue }
+    if was_on_trees and may_move { focused = user.session.focused_name() }
+    expect user.session.focused_name() == focused
+  }
+}
+
+fn Driver.is_on_trees(self) -> Bool { @app.screen is :branches and @app.dialog is none }
