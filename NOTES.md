@@ -45,6 +45,7 @@ Pairs
 - A pair sits where its left folder is, and has that name until it's swapped.
 
 Branches and disputes
+- However she comes back to Branches, the tree that had the focus has it again. At first it's Left.
 - A carried branch keeps its path, unless `i` carries it into another folder. A step that would put
   a folder inside itself is refused.
 - `i` on either folder of a pair moves the pair, and putting that folder back returns it. If the

@@ -26,8 +26,9 @@ pub data App {
   proposals: Frozen<List<Proposal>>,
   selected_proposal: Size = 0,
   selected_dispute: Size = 0,
-  selected_home: Size = 0,  // of that dispute's copies
-  outlines: List<Outline>,  // by pane
+  selected_home: Size = 0,     // of that dispute's copies
+  outlines: List<Outline>,     // by pane
+  focused_pane: Pane = :left,  // The widgets forget this while another screen is shown.
   dialog: Dialog? = none,
   wants_to_write: Bool = false,  // She has confirmed it, and main hasn't yet tried.
   is_written: Bool = false,

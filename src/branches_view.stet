@@ -12,6 +12,7 @@ const room_for_three = 120
 const dim = Style { dim: true }
 
 pub fn show(edit app: App) {
+  ui.autofocus(app.focused_pane.name)
   ui.with_size((columns, _) => {
     ui.row(height: :fill, () => {
       tree(edit app, :left)
@@ -22,6 +23,7 @@ pub fn show(edit app: App) {
     if columns < room_for_three { tree(edit app, :combined) }
     ui.column(height: :fixed(3), padding: (1, 0), () => {
       if Pane.all.first_where(pane => ui.has_focus(pane.name)) is some(pane) {
+        app.focused_pane = pane
         details(app.merge, app.selected(pane))
       }
     })

@@ -341,3 +341,10 @@ test "only Tab or a click moves the focus to another tree" (steps: [(u8, u8); 30
 }
 
 fn Driver.is_on_trees(self) -> Bool { @app.screen is :branches and @app.dialog is none }
+
+test "a Tab counts even if she leaves Branches with the very next key" {
+  var user = with_old_folders()
+  (tabs, tree) = each(("", "left"), ("\t", "right"), ("\t\t", "combined"), ("\x1b[Z", "combined"))
+  _ = user.press(tabs + each("32", "3?q2", "32?q", "13w"))
+  expect user.session.focused_name() == tree
+}
