@@ -175,6 +175,23 @@ test "a file is refused if stray markup would hide a link" {
   expect read(file) fails :stray_markup(2)
 }
 
+test "a file on one line is refused if a missing quote would hide a link" {
+  first = each(
+    `HREF="https://a.test/`,
+    `HREF="https://a.test/" ADD_DATE="1`,
+    `HREF="javascript:go()" ICON="data:image/png;base64,AA`,
+  )
+  rest = `<DT><A HREF="https://b.test/">B</A><DT><A HREF="https://c.test/">C</A>`
+  expect read("<DL><DT><A {first}>A</A>{rest}</DL>") fails :stray_markup(1)
+}
+
+test "a bookmarklet's code may look like an entry, even in a file on one line" {
+  code = "javascript:w('<DT><A HREF=x>t</A>')"
+  entries = read("<DL><DT><A HREF=\"{code}\">A</A><DT><A HREF=\"https://b.test/\">B</A></DL>")
+  expect entries.map(entry => entry.address) == [code, "https://b.test/"]
+  expect read(write(entries)) == entries
+}
+
 test "markup that hides no link is let through" {
   code = "javascript:write('<DT><A HREF=x>')"
   file = """

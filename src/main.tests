@@ -65,6 +65,21 @@ test "it says why it can't start" with scenarios {
   })
 }
 
+test "a file on one line that lacks a quote is refused, and no folder is made" with scenarios {
+  first = each(`HREF="https://a.test/`, `HREF="https://a.test/" ADD_DATE="1`)
+  rest = `<DT><A HREF="https://b.test/">B</A><DT><A HREF="https://c.test/">C</A>`
+  with_files(() => {
+    write_file("a.html", "<DL><DT><A {first}>A</A>{rest}</DL>")
+    expect_refusal("a.html b.html out", "a.html: a stray tag, comment or quote on line 1 ")
+
+    // The folder's name is still free.
+    write_file("a.html", left_file)
+    app = start_and_decide()
+    app.type_text("y")
+    expect app.wait_for_exit(5s) == 0 and has_results()
+  })
+}
+
 fn start_and_decide() -> HostProcess {
   app = start_command("a.html b.html out", has_terminal: true)
   press(app, "", "Proposed pairs")
