@@ -234,6 +234,66 @@ test "no entry is missing from a file that's accepted" (drawn: List<(u8, u8)>, i
     == List.filled_by(drawn.size, number => "{number}")
 }
 
+test "whichever quote is missing, and wherever the lines end, no entry is lost" (
+  drawn: [(u8, u8); 5],
+) {
+  shapes = [
+    `<A ID=# HREF="https://a.test/">A</A>`,
+    `<A ID=# HREF="https://a.test/" ADD_DATE="1" ICON="data:,x">A</A>`,
+    `<A ID=# HREF="javascript:code()">A</A>`,
+    `<A ID=# HREF="data:,code()" ADD_DATE="1">A</A>`,
+    `<H3 ID=# ADD_DATE="1">F</H3><DL></DL>`,
+  ]
+  line_ends = ["", "", "\n", "\r\n", "\r"]
+  var file = "<DL>"
+  for number, (shape, line_end) in drawn {
+    file.add("<DT>" + shapes[shape % shapes.size].replace("#", "{number}"))
+    file.add(line_ends[line_end % line_ends.size])
+  }
+
+  file.add("</DL>")
+  expect read(file).size == drawn.size
+  for at, byte in file.bytes {
+    if byte != '"' { continue }
+    (before, after) = (file[..at], file[at + 1..])
+
+    // This is the limit that README.md gives: the next entry then reads as part of the code.
+    if before.ends_with("code()") and after.starts_with(">A</A><") { continue }
+    entries = read(before + after) catch _ { continue }
+    expect entries.map(entry => entry.attributes[0].1) == ["0", "1", "2", "3", "4"]
+  }
+}
+
+test "a link's tag may hold what looks like an entry only as code, on its own line" {
+  (scheme, is_code) = each(
+    ("javascript:", true),
+    ("JavaScript:", true),
+    ("data:", true),
+    ("https://a.test/?javascript:", false),
+    ("database:", false),
+    ("", false),
+  )
+  inner = each("<DT><A HREF=x>", "<dt> <h3>")
+  (attributes, is_in_place) = each(
+    (`HREF="{S}{E}"`, true),
+    (`ADD_DATE="1" HREF='{S}{E}&amp;{E}'`, true),
+    (`HREF="{S}{E}{N}more"`, true),
+    (`HREF="{S}{E}{N}{E}"`, false),
+    (`HREF="{S}<DT>{N}<A HREF=x>"`, false),
+    (`{N}HREF="{S}{E}"`, false),
+    (`HREF="{S}{E}" ICON="{S}{E}"`, false),
+    (`HREF="{S}" HREF="{S}{E}"`, false),
+    (`HREF="{S}&lt;DT&gt;&lt;A&gt;" TAGS="{E}"`, false),
+  )
+  tag = attributes.replace(`{S}`, scheme).replace(`{E}`, inner).replace(`{N}`, "\n")
+  file = "<DL>\n<DT><A {tag}>A</A><DT><A HREF=b>B</A></DL>"
+  if is_code and is_in_place {
+    expect read(file).map(entry => entry.title) == ["A", "B"]
+  } else {
+    expect read(file) fails :stray_markup(2)
+  }
+}
+
 test "no entry is more than one level below a folder" (pieces: List<u8>) {
   tags = ["<DL>", "</DL>", "<DT>", "<H3>", "</H3>", "<A HREF=a>", "</A>", "<DD>", "x"]
   file =
