@@ -73,6 +73,8 @@ Files
   no list, and ends at `</HTML>`.
 - A file is also refused if a stray tag, comment or quote would hide an entry, even one that was
   commented out on purpose. The message gives the line.
+- What looks like an entry inside a link's tag is allowed only within a `javascript:` or `data:`
+  address, on that link's own line. The scheme may be in any case, and an icon isn't an address.
 - In an attribute, an `&` is just an `&` unless it begins a whole HTML reference with its `;`. In an
   address, that also has to be numeric, or stand for `&`, `<`, `>` or a quote. So `&reg_id=5` and
   `&reg;id=5` stay as they're written, though HTML would read `®` there.

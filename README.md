@@ -26,6 +26,12 @@ never changed, and an unfinished merge isn't saved.
 The tracking parameters are `utm_source`, `gclid`, `fbclid` and the like, and the help lists them
 all. `--tracking NAME` adds one, and `--not-tracking NAME` takes one off.
 
+## Limits
+- A file is refused if stray markup or a missing quote would hide an entry, which is a `<DT>` and
+  then an `<A>` or an `<H3>`. But a bookmarklet's code can look like one, so that's allowed within a
+  `javascript:` or `data:` address, on the link's own line. If such an address lacks its closing
+  quote, an entry that follows on the same line can be read as part of it, and isn't in the record.
+
 ## What's proved
 The proofs start from the entries that the reader hands over, and from a list of decisions. They end
 at the entries that are handed to the HTML writer, and at the record's text. They cover calls that
@@ -57,8 +63,9 @@ return, so they don't rule out a crash.
 ## What's only tested
 - **Reading and writing HTML.** What's written has to read back the same. The reader is also given
   samples in the style of Firefox and Safari, and generated addresses in which any `&` may be bare.
-  A file that's cut short, or has stray markup, has to give every entry or be refused. No browser
-  has been tried on the output, and the samples are written by hand.
+  A file that's cut short, has stray markup or lacks a quote has to give every entry or be refused,
+  within the limit above. No browser has been tried on the output, and the samples are written by
+  hand.
 - **The rest of what decisions do:** that a valid step is accepted, which links a carry takes along,
   where a moved branch stays after later steps, how long a folder counts as placed, the names of
   folders and which are left out. After random decisions, both files are compared with a slow model,

@@ -85,16 +85,33 @@ pub fn read(file: [u8]) -> List<Entry> {
 // An unescaped `<script>` or `<!--`, or a quote that isn't closed, makes one token of the entries
 // that follow it.
 fn hides_an_entry(token: html.Token, markup: Str) -> Bool {
-  // A bookmarklet's code may have anything in it, but it's written on its link's own line.
-  suspect = if token is :start(tag) and tag.name == "a" {
-    markup.cut('\n').1 else ""
-  } else {
-    markup
-  }
+  count = count_entries(markup)
+  if count == 0 { return false }
+  :start(tag) = token else return true
+  if tag.name != "a" { return true }
 
-  lower = suspect.lower_ascii()
-  (_, some(rest)) = lower.cut_text("<dt>") else return false
-  rest.split_text("<dt>").any(item => ["<a", "<h3"].any(tag => item.trim_start().starts_with(tag)))
+  // A bookmarklet's code may have anything in it, but it's written on its link's own line. The
+  // address isn't decoded here, so that an escaped entry in it can't excuse one elsewhere.
+  link = reread(markup, _ => true) else tag
+  address = link.get("href") else ""
+  own_line = markup.cut('\n').0.cut('\r').0
+  not is_code(address) or count_entries(address) < count or count_entries(own_line) < count
+}
+
+// What looks like an entry is a <DT> that's followed by a link's or a folder's tag.
+fn count_entries(markup: Str) -> Size {
+  lower = markup.lower_ascii()
+  (_, some(rest)) = lower.cut_text("<dt>") else return 0
+  rest.split_text("<dt>").filter(item => begins_an_entry(item)).size
+}
+
+fn begins_an_entry(markup: Str) -> Bool {
+  ["<a", "<h3"].any(tag => markup.trim_start().lower_ascii().starts_with(tag))
+}
+
+fn is_code(address: Str) -> Bool {
+  lower = address.trim_start().lower_ascii()
+  lower.starts_with("javascript:") or lower.starts_with("data:")
 }
 
 // Browsers export an address with its `&` unescaped, so the tokenizer takes `&reg_id=5` for
