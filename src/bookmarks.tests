@@ -185,6 +185,11 @@ test "a file on one line is refused if a missing quote would hide a link" {
   expect read("<DL><DT><A {first}>A</A>{rest}</DL>") fails :stray_markup(1)
 }
 
+test "a file is refused if a missing quote would hide the links after its last list" {
+  rest = each("", "<DT><A HREF=c>C</A>")
+  expect read("<DL><DT><A HREF=a>A</A></DL>\n<DT><A HREF=\"b>B</A>{rest}") fails :stray_markup(2)
+}
+
 test "a bookmarklet's code may look like an entry, even in a file on one line" {
   code = "javascript:w('<DT><A HREF=x>t</A>')"
   entries = read("<DL><DT><A HREF=\"{code}\">A</A><DT><A HREF=\"https://b.test/\">B</A></DL>")
