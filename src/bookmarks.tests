@@ -241,6 +241,7 @@ test "no entry is missing from a file that's accepted" (drawn: List<(u8, u8)>, i
 
 test "whichever quote is missing, and wherever the lines end, no entry is lost" (
   drawn: [(u8, u8); 5],
+  last_in_list: u8,
 ) {
   shapes = [
     `<A ID=# HREF="https://a.test/">A</A>`,
@@ -254,9 +255,9 @@ test "whichever quote is missing, and wherever the lines end, no entry is lost" 
   for number, (shape, line_end) in drawn {
     file.add("<DT>" + shapes[shape % shapes.size].replace("#", "{number}"))
     file.add(line_ends[line_end % line_ends.size])
+    if number == last_in_list % drawn.size { file.add("</DL>") }
   }
 
-  file.add("</DL>")
   expect read(file).size == drawn.size
   for at, byte in file.bytes {
     if byte != '"' { continue }
