@@ -60,12 +60,12 @@ fn Reader.is_at_end(self) -> Bool {
 // Fails with a Problem. A damaged file is refused, since reading a part of it would lose links.
 pub fn read(file: [u8]) -> List<Entry> {
   source = file.utf8() else fail Problem.not_utf8
-  var reader = Reader {}, tokens = html.tokenizer(source)
+  var reader = Reader {}, tokens = html.tokenizer(source), start = 0
   loop {
     start = tokens.position
     token = tokens.next() else break
     markup = source[start..tokens.position]
-    if hides_an_entry(token, markup) { fail Problem.stray_markup(source[..start].count("\n") + 1) }
+    if hides_an_entry(token, markup) { fail stray_markup_after(source[..start]) }
     match token {
       :start(tag) => reader.open(tag, markup)
       :end(name) => reader.close(name)
@@ -77,10 +77,18 @@ pub fn read(file: [u8]) -> List<Entry> {
   if not reader.has_seen_list { fail Problem.not_bookmarks }
   if not reader.is_at_end() { fail Problem.cut_short }
 
+  // The tokenizer drops a tag that never ends, with the rest of the file.
+  dropped = source[start..]
+  if begins_an_entry(dropped) or count_entries(dropped) > 0 {
+    fail stray_markup_after(source[..start])
+  }
+
   // A note has no end tag, so it has run on into the next line's indentation.
   for edit entry in reader.entries { entry.note = entry.note.trim() }
   reader.entries
 }
+
+fn stray_markup_after(text: Str) -> Problem { :stray_markup(text.count("\n") + 1) }
 
 // An unescaped `<script>` or `<!--`, or a quote that isn't closed, makes one token of the entries
 // that follow it.
