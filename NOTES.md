@@ -1,18 +1,5 @@
 # Notes
 
-## Open questions
-- The spec names no file format. The program uses the HTML bookmark file that every browser exports
-  and imports.
-- The spec speaks of "listed tracking parameters" and gives no list. The program has one built in,
-  which the command line can change.
-- "Each is the other's best match" leaves ties open. A folder with two equally good matches has no
-  best one, so neither is proposed. That includes a folder of only subfolders and a parent that
-  holds nothing else, which tie. The inner one could win instead.
-- A browser may export an address unescaped, so `&amp;`, `&lt;` or `&#5;` in one could be meant as
-  it's written. The program decodes those. So `?gclid=1&lt;id=5` is read as one tracking parameter,
-  and is merged with `?gclid=1&lt;id=6`, which the record lists. Leaving them as written would
-  damage the addresses of every escaped file.
-
 ## Rules that must always hold
 1. I never lose a link unawares. Each one is kept, merged with its duplicate, or discarded by me,
    and the record lists all that weren't kept.
@@ -38,14 +25,15 @@ Addresses
 
 Pairs
 - A match is scored by the addresses in both folders, over those in either, counting subfolders. A
-  tie goes to the same score without subfolders.
+  tie goes to the same score without subfolders. If that ties too, nothing is proposed, even between
+  a folder and its parent.
 - More than half of each folder's addresses have to be in the other.
 - The two tops are always joined. Folders that merely have the same name aren't, but `p` pairs any
   two by hand.
 - A pair sits where its left folder is, and has that name until it's swapped.
 
 Branches and disputes
-- However she comes back to Branches, the tree that had the focus has it again. At first it's Left.
+- On any return to Branches, the tree that had the focus has it again. The first time, it's Left.
 - A carried branch keeps its path, unless `i` carries it into another folder. A step that would put
   a folder inside itself is refused.
 - `i` on either folder of a pair moves the pair, and putting that folder back returns it. If the

@@ -31,6 +31,10 @@ all. `--tracking NAME` adds one, and `--not-tracking NAME` takes one off.
   then an `<A>` or an `<H3>`. But a bookmarklet's code can look like one, so that's allowed within a
   `javascript:` or `data:` address, on the link's own line. If such an address lacks its closing
   quote, an entry that follows on the same line can be read as part of it, and isn't in the record.
+- In an address, `&amp;`, `&lt;`, `&#5;` and the like are always decoded, though a browser that
+  doesn't escape addresses may have meant them as written. So `?gclid=1&lt;id=5` is read as one
+  tracking parameter, and is merged with `?gclid=1&lt;id=6`, which the record lists.
+- Folders that are nested a thousand deep are slow.
 
 ## What's proved
 The proofs start from the entries that the reader hands over, and from a list of decisions. They end
