@@ -49,9 +49,10 @@ return, so they don't rule out a crash.
 - **Decisions.** A step discards a link, picks a copy or joins two folders only if one of its
   decisions says so, and a step that's refused changes nothing. After any step or undo, the combined
   tree, the disputes and the tally are those of the current choices.
-- **Discarding.** It takes exactly the branch's links that aren't placed, or inside a subfolder that's
-  placed or paired with a placed one. A link that you placed stays placed until it's put back, and
-  until then no decision about anything else discards it.
+- **Discarding.** A decision to discard a folder leaves as it is each link or subfolder below it
+  that's placed, or paired with a placed one, with all that it holds, and discards every other link
+  there. A link that you placed stays placed until it's put back, and until then no decision about
+  anything else discards it. That a step makes its decisions just so, in turn, is only tested.
 - **Disputes.** A link gives up its folder only for a copy that you picked. Every disputed link is on
   the list of open disputes, and a pick ends its dispute with that copy kept. Otherwise the first of
   the copies in one folder is kept.
