@@ -5,10 +5,12 @@
    and the record lists all that weren't kept.
 2. Two addresses that differ in a parameter that isn't on the tracking list are never merged.
 3. The combined collection has each address once, in the folder that I chose if there was a choice.
-4. Two folders are proposed as a pair only when each is the other's best match, and they're joined
-   only when I say so.
+4. Two folders are proposed as a pair or marked "best match" only when each is the other's best
+   match, and they're joined only when I say so.
 5. My original files are never changed, and I never get a collection without its record.
 6. A link that I placed with `i` is never discarded by an `x` on a folder that it came from.
+7. Enter on a row of Overlaps settles exactly the disputes that the row counts. No other link
+   changes its fate or its folder.
 
 ## Other rules
 Addresses
@@ -27,7 +29,9 @@ Pairs
 - A match is scored by the addresses in both folders, over those in either, counting subfolders. A
   tie goes to the same score without subfolders. If that ties too, nothing is proposed, even between
   a folder and its parent.
-- More than half of each folder's addresses have to be in the other.
+- For a proposal, more than half of each folder's addresses have to be in the other. For a mark on
+  Overlaps, they have to share at least two, and both be unpaired. Both go by the original
+  collections, whatever has been decided since.
 - The two tops are always joined. Folders that merely have the same name aren't, but `p` pairs any
   two by hand.
 - A pair sits where its left folder is, and has that name until it's swapped.
@@ -55,6 +59,29 @@ Branches and disputes
 - `l` and `r` settle only the disputes in which that side's copies have a single home.
 - A folder that ends up with nothing is left out and listed in the record, unless it was carried as
   an empty one. Separator lines are dropped.
+
+Overlaps
+- A row is two folders of the combined tree as it stands. The top is a folder, and a pair is one.
+- Two folders have a row if they're the only homes of an open dispute, counting every copy that
+  Disputes offers. A dispute with three or more homes is in no row, and the screen counts those.
+- Twins have a row too. They're two unpaired folders, one from each collection, directly inside the
+  same folder, with exactly the same name, and no third folder of that name there. A pair counts as
+  a third by the name that it keeps. A folder that isn't in the combined tree doesn't count.
+- Folders are ordered as in the files: the top, Left, then Right, and a pair by its left folder. A
+  row has the earlier one first. Rows go by most disputes, then the first folder, then the second.
+- Enter keeps the copy in the chosen folder that's picked already, or else the first there. Those
+  are the titles that are listed under each folder.
+- Left chooses the first folder and Right the second. The choice returns to the first on another
+  row, and after any step or undo.
+- `p` never withdraws a pair here. It's refused for the top, a paired folder, two folders of one
+  collection, or a folder inside itself, and gives the first of those reasons that applies.
+- `a` joins the rows that are marked when it's pressed, or none if a folder would be inside itself.
+- Enter, `p` and `a` are one step each. The selection keeps its position, or goes to the last row.
+- Twins don't stop a write, but the question before it says how many rows of them remain.
+
+Paths on the screen
+- A path that doesn't fit loses its start, and the words before it stay. Where a link's duplicates
+  share a line, it lists only as many of the first three as have room for their folders' own names.
 
 Files
 - A file that isn't UTF-8, or that ends in the middle of a list, is refused. Safari's top level has
