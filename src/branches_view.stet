@@ -4,6 +4,7 @@ import extra/tui { Run, Style }
 import ./app { App, Pane }
 import ./fates { Fate }
 import ./merge { Merge }
+import ./path_view
 import ./sources { Id }
 
 // With fewer columns than this, the combined tree goes below the other two.
@@ -130,26 +131,26 @@ fn details(merge: Merge, id: Id) {
   trees = merge.trees.value
   address = trees.nodes[id].entry.address else return folder_details(merge, id)
   ui.label(address, style: Style { color: :cyan })
-  ui.label(match merge.combined.fates[id] {
-    :waiting => "Waiting to be carried or discarded."
-    :disputed => "Disputed, since copies of it were carried to different folders."
-    :kept => "Kept in {merge.home_path(id)}"
-    :merged(kept) => "Merged with its duplicate in {merge.home_path(kept)}"
-    :discarded => "Discarded."
-  })
+  match merge.combined.fates[id] {
+    :waiting => ui.label("Waiting to be carried or discarded.")
+    :disputed => ui.label("Disputed, since copies of it were carried to different folders.")
+    :kept => path_view.show("Kept in ", [merge.home_path(id)])
+    :merged(kept) => path_view.show("Merged with its duplicate in ", [merge.home_path(kept)])
+    :discarded => ui.label("Discarded.")
+  }
 
   // The line has room for only a few.
   others = trees.copies(id).filter(other => other != id)
-  places = others.first_items(3).map(other => trees.folder_path(other)).join(", ")
+  places = others.first_items(3).map(other => trees.folder_path(other))
   if not others.is_empty() {
-    ui.label("{others.size.with_noun("duplicate", "duplicates")}: {places}", style: dim)
+    path_view.show("{others.size.with_noun("duplicate", "duplicates")}: ", places, dim)
   }
 }
 
 fn folder_details(merge: Merge, id: Id) {
-  ui.label(merge.trees.path(id), style: Style { bold: true })
+  path_view.show("", [merge.trees.path(id)], Style { bold: true })
   ui.label("{merge.combined.tally_of(merge.trees.value, id)}")
   if merge.chosen.partner(id) is some(partner) {
-    ui.label("Paired with {merge.trees.path(partner)}", style: Style { color: :magenta })
+    path_view.show("Paired with ", [merge.trees.path(partner)], Style { color: :magenta })
   }
 }

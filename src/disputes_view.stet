@@ -5,6 +5,7 @@ import ./app { App }
 import ./choices
 import ./combined { Dispute }
 import ./merge { Merge }
+import ./path_view
 import ./sources { Id }
 
 const columns = [
@@ -74,8 +75,8 @@ fn homes(merge: Merge, copies: [Id], selected: Size) {
       ui.panel("Home {at + 1} of {copies.size}", width: :fill, border_style: border, () => {
         sign = if is_selected { "▶" } else { " " }
         ui.label("{sign} {home_name(merge, id)}", style: Style { bold: true, color: border.color })
-        ui.label(merge.home_path(id), style: Style { dim: true })
-        ui.label("from {merge.trees.folder_path(id)}", style: Style { dim: true })
+        path_view.show("", [merge.home_path(id)], Style { dim: true })
+        path_view.show("from ", [merge.trees.folder_path(id)], Style { dim: true })
         ui.label(entry.label())
         if entry.address is some(address) { ui.text(address) }
       })

@@ -4,6 +4,7 @@ import extra/tui { Style }
 import ./app { App }
 import ./merge { Merge }
 import ./pairing { Proposal }
+import ./path_view
 import ./sources { Id, Sources }
 
 const columns = [
@@ -65,7 +66,7 @@ fn cell(merge: Merge, pair: Proposal, column: Size) {
 fn contents(trees: Sources, folder: Id, other: Id) {
   links = trees.links_in(folder)
   ui.panel(trees.nodes[folder].entry.label(), width: :fill, () => {
-    ui.label("in {trees.folder_path(folder)}", style: Style { dim: true })
+    path_view.show("in ", [trees.folder_path(folder)], Style { dim: true })
     ui.scroll_list("links {folder}", links.size, at => {
       title = trees.nodes[links[at]].entry.label()
       if trees.copies(links[at]).any(id => other < id < trees.nodes[other].end) {
