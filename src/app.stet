@@ -3,7 +3,7 @@ import ./choices { Decision }
 import ./layout { Row }
 import ./merge { Merge }
 import ./outline { Outline }
-import ./pairing { Proposal }
+import ./pairing { Comparison, Proposal }
 import ./sources { Id, Side, Sources }
 
 pub table Screen | title: Str | key: Char {
@@ -24,6 +24,7 @@ pub data App {
   merge: Merge,
   screen: Screen,
   proposals: Frozen<List<Proposal>>,
+  best_matches: Frozen<Map<Id, Id>>,
   selected_proposal: Size = 0,
   selected_dispute: Size = 0,
   selected_home: Size = 0,     // of that dispute's copies
@@ -36,11 +37,12 @@ pub data App {
 }
 
 pub fn App.new(take trees: Sources) -> App {
-  proposals = pairing.propose(trees)
+  Comparison { proposals, best_matches } = pairing.compare(trees)
   started = Merge.new(trees)
   App {
     screen: if proposals.is_empty() { :branches } else { :pairings },
     proposals: Frozen.of(proposals),
+    best_matches: Frozen.of(best_matches),
     outlines: [
       Outline.new(rows_of(started.trees.value, :left)),
       Outline.new(rows_of(started.trees.value, :right)),

@@ -10,6 +10,11 @@ pub data Proposal {
   total: Size,   // and how many are in either
 }
 
+pub data Comparison {
+  proposals: List<Proposal>,
+  best_matches: Map<Id, Id>,  // the folders that Overlaps may mark, from left to right
+}
+
 // Of the addresses that are in either of two folders, the part that's in both.
 data Ratio { shared: Size, total: Size } where total >= 1
 
@@ -86,9 +91,17 @@ spec fn belong_together(trees: Sources, left: Id, right: Id) -> Bool {
     and 2 * in_both(trees, left, right, false) > in_both(trees, right, right, false)
 }
 
-// The pairs are in the order of the left collection.
-pub fn propose(trees: Sources) -> List<Proposal> {
-  claim every pair in result {
+// Each is the other's best match, and they share at least two addresses, however many they don't.
+spec fn overlap_best(trees: Sources, left: Id, right: Id) -> Bool {
+  left < trees.right_top
+    and is_best_match(trees, left, right)
+    and is_best_match(trees, right, left)
+    and in_both(trees, left, right, false) >= 2
+}
+
+// The proposals are in the order of the left collection.
+pub fn compare(trees: Sources) -> Comparison {
+  claim every pair in result.proposals {
     belong_together(trees, pair.left, pair.right)
       and pair.shared == in_both(trees, pair.left, pair.right, false)
       and pair.total == in_either(trees, pair.left, pair.right, false)
@@ -97,13 +110,20 @@ pub fn propose(trees: Sources) -> List<Proposal> {
   claim every left: Id {
     every right: Id {
       if belong_together(trees, left, right) {
-        any pair in result { pair.left == left and pair.right == right }
+        any pair in result.proposals { pair.left == left and pair.right == right }
       }
     }
   }
 
+  claim every left: Id {
+    every right: Id {
+      (result.best_matches.get(left) == right) == overlap_best(trees, left, right)
+    }
+  }
+
   index = Index.new(trees)
-  var proposals = List<Proposal>()
+  bests = index.best_of_each(trees)
+  var proposals = List<Proposal>(), best_matches = Map<Id, Id>()
   for left in 0..trees.right_top {
     invariant every done: Id {
       every right: Id {
@@ -113,36 +133,35 @@ pub fn propose(trees: Sources) -> List<Proposal> {
       }
     }
 
-    if index.proposal_for(trees, left) is some(pair) { proposals.push(pair) }
+    best = bests.get(left) else continue
+    (right, shared) = (best.folder, best.whole.shared)
+    if bests.get(right)?.folder != left { continue }
+    if shared >= 2 { best_matches[left] = right }
+    if index.holds_mostly(left, shared) and index.holds_mostly(right, shared) {
+      proposals.push(Proposal { left, right, shared, total: best.whole.total })
+    }
   }
 
-  proposals
+  Comparison { proposals, best_matches }
 }
 
-fn Index.proposal_for(self, trees: Sources, left: Id) -> Proposal? {
-  proved require @covers(trees, trees.nodes.size) and left < trees.right_top
+// Each folder is scored once, since a large one may be the best match of thousands.
+fn Index.best_of_each(self, trees: Sources) -> Map<Id, Match> {
+  proved require @covers(trees, trees.nodes.size)
 
-  claim if result is some(pair) {
-    pair.left == left
-      and belong_together(trees, left, pair.right)
-      and pair.shared == in_both(trees, left, pair.right, false)
-      and pair.total == in_either(trees, left, pair.right, false)
+  claim every folder, best in result { is_score(best, trees, folder) }
+  claim every folder: Id {
+    every other: Id {
+      (result.get(folder)?.folder == other) == is_best_match(trees, folder, other)
+    }
   }
 
-  claim every right: Id {
-    if belong_together(trees, left, right) { result?.right == right }
+  var bests = Map<Id, Match>()
+  for folder, _ in @contents {
+    if @best_match(trees, folder) is some(best) { bests[folder] = best }
   }
 
-  if not @contents.has(left) { return none }
-
-  best = try @best_match(trees, left)
-  right = best.folder
-  if not @holds_mostly(left, best.whole.shared) or not @holds_mostly(right, best.whole.shared) {
-    return none
-  }
-
-  if @best_match(trees, right)?.folder != left { return none }
-  Proposal { left, right, shared: best.whole.shared, total: best.whole.total }
+  bests
 }
 
 fn Index.new(trees: Sources) -> Index {

@@ -2,13 +2,13 @@ import ./samples { both, generated }
 
 fn pairs(left: Str, right: Str) -> List<Text> {
   trees = both(left, right)
-  propose(trees)
+  compare(trees).proposals
     .map(pair => "{trees.nodes[pair.left].entry.title}={trees.nodes[pair.right].entry.title}")
 }
 
 test "folders pair by their links and not their names" {
   expect pairs("A[ a b c ] B[ x y ]", "B[ c b d ] C[ x y ]") == ["A=B", "B=C"]
-  expect propose(both("A[ a b c a ]", "B[ c b d ]"))
+  expect compare(both("A[ a b c a ]", "B[ c b d ]")).proposals
     == [Proposal { left: 1, right: 7, shared: 2, total: 4 }]
 }
 
@@ -31,6 +31,21 @@ test "a tie proposes nothing" {
 test "subfolders count, and a folder beats a parent that holds nothing else" {
   expect pairs("P[ A[ a b ] B[ c d ] ]", "Q[ X[ c d ] Y[ a b ] ]") == ["P=Q", "A=Y", "B=X"]
   expect pairs("P[ A[ a b ] ]", "X[ a b ]") == ["A=X"]
+}
+
+fn best_matches(left: Str, right: Str) -> List<Text> {
+  trees = both(left, right)
+  compare(trees).best_matches.map((a, b) => [a, b].map(id => trees.nodes[id].entry.title).join("="))
+}
+
+test "best matches share two addresses, but needn't share half" {
+  expect best_matches("A[ a b c d e ]", "X[ a b x y z ]") == ["A=X"]
+  expect best_matches("A[ a a ]", "X[ a a ]").is_empty() and pairs("A[ a ]", "X[ a ]") == ["A=X"]
+  expect best_matches("A[ a b c d e ]", "X[ a b x ] Y[ c d y ]").is_empty()
+}
+
+test "a rival that shares just one address can still be the better match" {
+  expect best_matches("A[ a b c ]", "X[ a b v w x y z ] Y[ c ]").is_empty()
 }
 
 // A slow model, which compares every two folders by their addresses as they're written.
@@ -59,14 +74,18 @@ fn folders(trees: Sources, side: Side) -> List<Id> {
   })
 }
 
+fn likes_best(trees: Sources, folder: Id, choice: Id) -> Bool {
+  best = likeness(trees, folder, choice)
+  folders(trees, trees.side(choice)).all(rival => {
+    score = likeness(trees, folder, rival)
+    rival == choice or score[0] < best[0] or (score[0] == best[0] and score[1] < best[1])
+  })
+}
+
 fn prefers(trees: Sources, folder: Id, choice: Id) -> Bool {
   (mine, theirs) = (addresses(trees, folder, false), addresses(trees, choice, false))
-  best = likeness(trees, folder, choice)
   mine.intersection(theirs).size > mine.difference(theirs).size
-    and folders(trees, trees.side(choice)).all(rival => {
-      score = likeness(trees, folder, rival)
-      rival == choice or score[0] < best[0] or (score[0] == best[0] and score[1] < best[1])
-    })
+    and likes_best(trees, folder, choice)
 }
 
 test "it proposes what the model does" (left: [u8; 16], right: [u8; 16]) {
@@ -78,5 +97,20 @@ test "it proposes what the model does" (left: [u8; 16], right: [u8; 16]) {
     }
   }
 
-  expect propose(trees).map(pair => (pair.left, pair.right)) == expected
+  expect compare(trees).proposals.map(pair => (pair.left, pair.right)) == expected
+}
+
+test "it finds the best matches that the model does" (left: [u8; 16], right: [u8; 16]) {
+  trees = both(generated(left), generated(right))
+  var expected = Map<Id, Id>()
+  for a in folders(trees, :left) {
+    for b in folders(trees, :right) {
+      shared = addresses(trees, a, false).intersection(addresses(trees, b, false))
+      if shared.size >= 2 and likes_best(trees, a, b) and likes_best(trees, b, a) {
+        expected[a] = b
+      }
+    }
+  }
+
+  expect compare(trees).best_matches == expected
 }
