@@ -98,6 +98,9 @@ pub fn Merge.title(self, id: Id) -> Str {
   if id == sources.left_top { "Combined" } else { @trees.nodes[@chosen.namesake(id)].entry.title }
 }
 
+// The combined folder that this node is in, or would be in.
+pub fn Merge.home(self, id: Id) -> Id { @chosen.home(@trees.value, id) }
+
 // The folders of the combined tree that this node is in, or would be in, from the top down.
 pub fn Merge.home_path(self, id: Id) -> Text {
   var titles = List<Text>(), above = id

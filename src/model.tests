@@ -4,11 +4,13 @@ import random
 import ./bookmarks { Entry }
 import ./choices { Decision }
 import ./merge { Merge }
+import ./overlaps { Overlaps }
 import ./results { Results }
 import ./samples
 import ./sources { Id, Sources }
 
-// Each node has its own title and note. A link leads to one of a few pages, in its own spelling.
+// Each node has its own note, and its own title unless it's one of the folders that are called
+// "same". A link leads to one of a few pages, in its own spelling.
 data Node { parent: Id?, page: Int?, entry: Entry }
 type Status = waiting | carried | discarded
 data Pick { link: Id, passed_over: List<Id> }
@@ -32,7 +34,8 @@ fn Model.draw_tree(edit self, edit rng: random.Rng, title: Str) -> List<Entry> {
     id = @nodes.size
     page: Int? = if rng.below(3) == 0 { none } else { rng.below(3) }
     address = page.map(number => "https://p{number}.test{"/".repeat(id % 2)}?gclid={id}")
-    entry = Entry { depth: open.size - 1, title: "n{id}", address, note: "({id})" }
+    name = if page is none and rng.below(2) == 0 { "same" } else { "n{id}" }
+    entry = Entry { depth: open.size - 1, title: name, address, note: "({id})" }
     @nodes.push(Node { parent: open.last(), page, entry })
     if page is none { open.push(id) }
   }
@@ -201,6 +204,37 @@ fn Model.entry(self, id: Id, depth: Size) -> Entry {
   Entry { ..@nodes[parts[0]].entry, depth, note: parts.map(part => "({part})").join("\n") }
 }
 
+// The homes of each open dispute in order, by its page.
+fn Model.open_homes(self) -> Map<Int?, List<Id>> {
+  Map.of(@disputed(), link => {
+    (@nodes[link].page, Set.of(@carried_copies(link).map(id => @home(id))).keys().sorted())
+  })
+}
+
+fn Model.are_twins(self, a: Id, b: Id) -> Bool {
+  0 < a < @right_top < b
+    and @pair_of(a) is none
+    and @pair_of(b) is none
+    and @inside(@home(a)).filter(id => {
+      not @is_link(id) and @entry(id, 0).title == @nodes[a].entry.title
+    }) == [a, b]
+}
+
+// Each row's two folders, its count of disputes, and whether they're twins.
+fn Model.overlaps(self) -> List<(Id, Id, Int, Bool)> {
+  homes = @open_homes().values()
+  folders = @ids().filter(id => not @is_link(id))
+  var rows = List<(Id, Id, Int, Bool)>()
+  for a in folders {
+    for b in folders {
+      row = (a, b, homes.count(those => those == [a, b]), @are_twins(a, b))
+      if row.2 > 0 or row.3 { rows.push(row) }
+    }
+  }
+
+  rows.sorted_by(row => -row.2)
+}
+
 fn Model.original_path(self, id: Id) -> Text {
   title = @nodes[id].entry.title
   if @nodes[id].parent is some(parent) { "{@original_path(parent)} / {title}" } else { title }
@@ -240,7 +274,7 @@ fn Model.record(self) -> Text {
     + @section("FOLDERS LEFT OUT, WITH NOTHING TO HOLD", folders)
 }
 
-// Makes a decision in both, and compares the trees and the open disputes.
+// Makes a decision in both, and compares the trees, the open disputes and the overlaps.
 fn decide_in_both(edit merge: Merge, edit model: Model, decision: Decision) {
   var draft = copy model
   if draft.apply(decision) {
@@ -253,6 +287,10 @@ fn decide_in_both(edit merge: Merge, edit model: Model, decision: Decision) {
   expect merge.combined.rows[1..].map(row => (row.id, row.depth)) == model.below(0, 1)
   open = merge.combined.disputes.filter(dispute => dispute.is_open)
   expect open.flat_map(dispute => dispute.copies).sorted() == model.disputed()
+  found = Overlaps.new(merge)
+  expect found.rows.map(row => (row.first, row.second, row.disputes.size, row.are_twins))
+    == model.overlaps()
+  expect found.scattered == model.open_homes().count((_, homes) => homes.size >= 3)
 }
 
 test "both files are what the model says, whatever is decided" (seed: u64) {
