@@ -3,6 +3,7 @@ import ./choices { Decision }
 import ./layout { Row }
 import ./merge { Merge }
 import ./outline { Outline }
+import ./overlaps { Overlap, Overlaps }
 import ./pairing { Comparison, Proposal }
 import ./sources { Id, Side, Sources }
 
@@ -10,6 +11,7 @@ pub table Screen | title: Str | key: Char {
   pairings       | "Pairings" | '1'
   branches       | "Branches" | '2'
   disputes       | "Disputes" | '3'
+  overlaps       | "Overlaps" | '4'
 }
 
 pub table Pane | title: Str {
@@ -27,9 +29,12 @@ pub data App {
   best_matches: Frozen<Map<Id, Id>>,
   selected_proposal: Size = 0,
   selected_dispute: Size = 0,
-  selected_home: Size = 0,     // of that dispute's copies
-  outlines: List<Outline>,     // by pane
-  focused_pane: Pane = :left,  // The widgets forget this while another screen is shown.
+  selected_home: Size = 0,  // of that dispute's copies
+  overlaps: Frozen<Overlaps>,
+  selected_overlap: Size = 0,
+  is_second_chosen: Bool = false,  // of that row's two folders
+  outlines: List<Outline>,         // by pane
+  focused_pane: Pane = :left,      // The widgets forget this while another screen is shown.
   dialog: Dialog? = none,
   wants_to_write: Bool = false,  // She has confirmed it, and main hasn't yet tried.
   is_written: Bool = false,
@@ -43,6 +48,7 @@ pub fn App.new(take trees: Sources) -> App {
     screen: if proposals.is_empty() { :branches } else { :pairings },
     proposals: Frozen.of(proposals),
     best_matches: Frozen.of(best_matches),
+    overlaps: Frozen.of(Overlaps.new(started)),
     outlines: [
       Outline.new(rows_of(started.trees.value, :left)),
       Outline.new(rows_of(started.trees.value, :right)),
@@ -102,6 +108,18 @@ pub fn App.undo(edit self) {
 fn App.show_combined(edit self) {
   @outline(:combined).replace_rows(@merge.combined.rows)
   @select_dispute(min(@selected_dispute, max(@merge.combined.disputes.size - 1, 0)))
+  @overlaps = Frozen.of(Overlaps.new(@merge))
+  @select_overlap(min(@selected_overlap, max(@overlaps.rows.size - 1, 0)))
+}
+
+pub fn App.select_overlap(edit self, at: Size) {
+  (@selected_overlap, @is_second_chosen) = (at, false)
+}
+
+// Whether a row is marked "best match".
+pub fn App.is_marked(self, row: Overlap) -> Bool {
+  @best_matches.get(row.first) == row.second
+    and [row.first, row.second].all(id => @merge.chosen.partner(id) is none)
 }
 
 // It starts at the home that was picked, if there's one.

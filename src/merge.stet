@@ -112,6 +112,15 @@ pub fn Merge.home_path(self, id: Id) -> Text {
   titles.reversed().join(" / ")
 }
 
+// The path of a folder of the combined tree, down to itself.
+pub fn Merge.path(self, folder: Id) -> Text {
+  if folder == sources.left_top {
+    @title(folder)
+  } else {
+    "{@home_path(folder)} / {@title(folder)}"
+  }
+}
+
 // The copy of this link's address that's in the combined tree for good, which may be itself.
 pub fn Merge.kept_copy(self, link: Id) -> Id? {
   if @combined.fates[link] is :merged(kept) { return kept }

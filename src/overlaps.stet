@@ -50,6 +50,12 @@ fn two_homes(merge: Merge, dispute: Dispute) -> (Id, Id)? {
   if one == other { none } else { (min(one, other), max(one, other)) }
 }
 
+// Of a dispute's copies in one of its homes, the one that she picked before, or else the first.
+pub fn copy_to_keep(merge: Merge, dispute: Dispute, home: Id) -> Id {
+  there = dispute.copies.filter(link => merge.home(link) == home)
+  there.first_where(link => merge.chosen.marks[link] is :picked) else there[0]
+}
+
 // Unpaired folders, one from each collection, that are the only two of their name in one folder.
 fn find_twins(merge: Merge) -> List<(Id, Id)> {
   var namesakes = Map<(Id, Text), List<Id>>()

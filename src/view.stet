@@ -5,6 +5,7 @@ import ./app { App, Screen }
 import ./branches_view
 import ./disputes_view
 import ./help_view
+import ./overlaps_view
 import ./pairings_view
 
 pub fn show(edit app: App) {
@@ -23,6 +24,7 @@ pub fn show(edit app: App) {
     :pairings => pairings_view.show(edit app)
     :branches => branches_view.show(edit app)
     :disputes => disputes_view.show(edit app)
+    :overlaps => overlaps_view.show(edit app)
   }
 
   if ui.is_pressed(:char('u'), help: "undo") { app.undo() }

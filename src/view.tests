@@ -5,6 +5,7 @@ import ./results
 import ./bookmarks
 
 const down = "\x1b[B"
+const left_arrow = "\x1b[D"
 const right = "\x1b[C"
 
 type Driver { app: App, session: ui.Session }
@@ -158,10 +159,11 @@ test "no keys break the screen, whatever its size" (
   other: [u8; 10],
   size: (u8, u8),
   presses: [u8; 30],
+  starts_carried: Bool,
 ) {
   var user = Driver.new(samples.generated(left), samples.generated(other))
   user.session.resize((size.0 + 1, size.1 % 40 + 1))
-  _ = user.press("")
+  _ = user.press(if starts_carried { "2a4" } else { "" })
   for choice in presses {
     events = user.session.active_events()
     user.session.send_event(events[choice % events.size])
@@ -312,7 +314,7 @@ test "x goes to the tree that had the focus before she left Branches" {
 }
 
 test "only Tab or a click moves the focus to another tree" (steps: [(u8, u8); 30]) {
-  keys = ["\t", "\t", "1", "2", "2", "3", "w", "?", "\x1b", "n", "a"]
+  keys = ["\t", "\t", "1", "2", "2", "3", "4", "w", "?", "\x1b", "n", "a"]
   var user = Driver.new("A[ a b ] d", "X[ a b ] Y[ c d ]"), focused: Text? = "left"
   _ = user.press("")
   for (kind, choice) in steps {
@@ -379,4 +381,82 @@ test "on each screen, a path that doesn't fit loses its start" {
   screen = user.press_on("{up}/Reefs/a", "")
   expect has_cut_path(screen, "2 duplicates: ", "r / Over / Coral, …")
   expect has_cut_path(screen, ", ", "r / Misc")
+}
+
+fn grown_apart() -> Driver {
+  Driver.new(
+    "Physics[ A B C T P1 P2 P3 P4 ] Reading[ D E R1 R2 ] Recipes[ Soup ]",
+    "Science[ A B C T D E S1 S2 ] Later[ T L1 ] Recipes[ Cake ]",
+  )
+}
+
+// Carries everything, and goes to Overlaps.
+fn on_overlaps(take user: Driver) -> Driver {
+  _ = user.press("2a4")
+  user
+}
+
+// The rows on the screen, with one space between their words.
+fn Driver.rows(edit self) -> List<Text> {
+  screen = @press("")
+  below_heading = screen.cut_text("Other folder").1 else return []
+  lines = below_heading.lines()[1..].map(line => line.replace("│", " ").words().list().join(" "))
+  lines[..lines.find_where(line => line.is_empty() or line.starts_with("╰")) else lines.size]
+}
+
+const first_rows: List<Text> = [
+  "Physics Science 3 best match",
+  "Reading Science 2",
+  "Recipes Recipes 0 twins",
+]
+
+fn Driver.expect_first_rows(edit self) {
+  screen = @press("")
+  expect screen.contains("0 waiting, 13 disputed, 11 kept, 0 merged, 0 discarded")
+  expect screen.contains("1 dispute has three or more homes") and @rows() == first_rows
+}
+
+test "Overlaps follows the combined tree, also after an undo" {
+  var user = grown_apart()
+  expect user.app.proposals.is_empty()
+  expect user.press("4").contains("None.") and not user.press("").contains("three or more")
+  _ = user.press("2a4")
+  user.expect_first_rows()
+  expect user.press("u").contains("None.") and not user.press("").contains("three or more")
+}
+
+test "disputes with three homes are counted even if there's no row" {
+  var user = on_overlaps(Driver.new("A[ a b ] B[ a b ]", "X[ a b ]"))
+  expect user.rows().is_empty() and user.press("").contains("2 disputes have three or more homes")
+}
+
+test "the selected row shows its folders' paths and its disputed links" {
+  var user = on_overlaps(grown_apart())
+  var screen = user.press("")
+  expect screen.contains("Combined / Physics") and screen.contains("Combined / Science")
+  expect ["A", "B", "C", "T", "D"].map(title => screen.count("│{title} ")) == [2, 2, 2, 0, 0]
+  expect screen.contains("▶ Physics") and user.press(right).contains("▶ Science")
+  expect user.press(right).contains("▶ Science") and user.press(left_arrow).contains("▶ Physics")
+
+  screen = user.press(right + down)
+  expect screen.contains("▶ Reading") and screen.contains("Combined / Reading")
+  expect ["A", "D", "E"].map(title => screen.count("│{title} ")) == [0, 2, 2]
+  screen = user.press(down)
+  expect screen.contains("from Left") and screen.contains("from Right")
+}
+
+test "a long path on Overlaps loses its start" {
+  screen = on_overlaps(with_long_paths("Reefs[ a ]", "Coral[ a ]")).press("")
+  expect has_cut_path(screen, "│", "l / Reefs│") and has_cut_path(screen, "│", "r / Coral│")
+}
+
+test "a mark goes by the original collections, and needs both folders unpaired" {
+  var user = on_overlaps(Driver.new("A[ a b c d ] B[ e ]", "A[ a b x y ]"))
+  expect user.rows() == ["A A 2 best match, twins"]
+  _ = user.press("3x4")
+  expect user.rows() == ["A A 1 best match, twins"]
+  _ = user.press("2")
+  _ = user.press_on("L/B", "")
+  _ = user.press_on("R/A", "p4")
+  expect user.rows() == ["A B 1"]
 }
