@@ -77,6 +77,10 @@ pub fn App.decide(edit self, take decisions: List<Decision>) {
     return
   }
 
+  @show_step(has_changed)
+}
+
+fn App.show_step(edit self, has_changed: Bool) {
   if has_changed { @show_combined() } else { @notice = "That changes nothing." }
 }
 
@@ -120,6 +124,17 @@ pub fn App.select_overlap(edit self, at: Size) {
 pub fn App.is_marked(self, row: Overlap) -> Bool {
   @best_matches.get(row.first) == row.second
     and [row.first, row.second].all(id => @merge.chosen.partner(id) is none)
+}
+
+// Gives the selected row's disputes to the folder that's chosen.
+pub fn App.settle_overlap(edit self) {
+  row = @overlaps.rows[@selected_overlap]
+  (home, other) = if @is_second_chosen { (row.second, row.first) } else { (row.first, row.second) }
+  has_changed = overlaps.settle(edit @merge, home, other) catch _ {
+    panic("a pick is never refused")
+  }
+
+  @show_step(has_changed)
 }
 
 // It starts at the home that was picked, if there's one.

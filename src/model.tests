@@ -274,7 +274,7 @@ fn Model.record(self) -> Text {
     + @section("FOLDERS LEFT OUT, WITH NOTHING TO HOLD", folders)
 }
 
-// Makes a decision in both, and compares the trees, the open disputes and the overlaps.
+// Makes a decision in both, and compares them.
 fn decide_in_both(edit merge: Merge, edit model: Model, decision: Decision) {
   var draft = copy model
   if draft.apply(decision) {
@@ -284,6 +284,29 @@ fn decide_in_both(edit merge: Merge, edit model: Model, decision: Decision) {
     expect merge.decide([decision]) fails _
   }
 
+  expect_the_same(merge, model)
+}
+
+// Gives a row's disputes to one of its folders. The model picks for each in turn.
+fn settle_in_both(edit merge: Merge, edit model: Model, home: Id, other: Id) {
+  (before, was) = (copy merge, copy model)
+  pages = was.open_homes().filter((_, homes) => homes == [home, other].sorted()).keys()
+  for page in pages {
+    there = was.disputed().filter(id => was.nodes[id].page == page and was.home(id) == home)
+    link = there.first_where(id => was.picks.any(pick => pick.link == id)) else there[0]
+    expect model.apply(:pick(link))
+  }
+
+  expect overlaps.settle(edit merge, home, other) == not pages.is_empty()
+  expect_the_same(merge, model)
+  for id, node in was.nodes {
+    expect merge.home(id) == before.home(id)
+    expect pages.has(node.page) or merge.combined.fates[id] == before.combined.fates[id]
+  }
+}
+
+// Compares the trees, the open disputes and the overlaps.
+fn expect_the_same(merge: Merge, model: Model) {
   expect merge.combined.rows[1..].map(row => (row.id, row.depth)) == model.below(0, 1)
   open = merge.combined.disputes.filter(dispute => dispute.is_open)
   expect open.flat_map(dispute => dispute.copies).sorted() == model.disputed()
@@ -302,6 +325,10 @@ test "both files are what the model says, whatever is decided" (seed: u64) {
   for _ in 0..rng.below(40) {
     [kind, first, second] = [0, 1, 2].map(_ => u8(rng.below(256))) else panic("there are three")
     decide_in_both(edit merge, edit model, samples.any_decision(merge, kind, first, second))
+    if rng.below(8) == 0 and rng.choice(model.overlaps()) is some((a, b, _, _)) {
+      (home, other) = if rng.below(2) == 0 { (a, b) } else { (b, a) }
+      settle_in_both(edit merge, edit model, home, other)
+    }
   }
 
   decide_in_both(edit merge, edit model, :carry_rest)

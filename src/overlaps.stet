@@ -1,4 +1,5 @@
 // Folders of the combined tree that are best decided two at a time.
+import ./choices { Decision }
 import ./combined { Dispute }
 import ./merge { Merge }
 import ./sources { Id }
@@ -48,6 +49,23 @@ fn two_homes(merge: Merge, dispute: Dispute) -> (Id, Id)? {
   }
 
   if one == other { none } else { (min(one, other), max(one, other)) }
+}
+
+// Gives each open dispute between just these two folders to `home`, as one step. Returns whether
+// there were any.
+pub fn settle(edit merge: Merge, home: Id, other: Id) -> Bool {
+  merge.decide(picks_for(merge, home, other))
+}
+
+fn picks_for(merge: Merge, home: Id, other: Id) -> List<Decision> {
+  var picks = List<Decision>()
+  for dispute in merge.combined.disputes {
+    if dispute.is_open and two_homes(merge, dispute) == (min(home, other), max(home, other)) {
+      picks.push(:pick(copy_to_keep(merge, dispute, home)))
+    }
+  }
+
+  picks
 }
 
 // Of a dispute's copies in one of its homes, the one that she picked before, or else the first.

@@ -69,3 +69,12 @@ test "a folder that's left out is neither a twin nor a third" {
   merge.make(:put_back(merge.at("R/A")))
   expect merge.rows().is_empty()
 }
+
+test "of several copies in the chosen folder, the picked one is kept, or else the first" {
+  var merge = Merge.new(both("A[ a a b b ]", "X[ a b ]"))
+  merge.make(:carry(merge.at("L")))
+  merge.make(:pick(3))
+  merge.make(:carry_rest)
+  expect settle(edit merge, merge.at("L/A"), merge.at("R/X"))
+  expect merge.kept_copy(2) == 3 and merge.kept_copy(5) == 4
+}

@@ -48,6 +48,7 @@ pub fn show(edit app: App) {
 
   if ui.is_pressed(:left) { app.is_second_chosen = false }
   if ui.is_pressed(:right, help: "other folder") { app.is_second_chosen = true }
+  if ui.is_pressed(:enter, help: "make it home") { app.settle_overlap() }
 }
 
 fn cell(app: App, row: Overlap, column: Size) {

@@ -460,3 +460,34 @@ test "a mark goes by the original collections, and needs both folders unpaired" 
   _ = user.press_on("R/A", "p4")
   expect user.rows() == ["A B 1"]
 }
+
+test "Enter gives a row's disputes to the chosen folder, as one step" {
+  var user = on_overlaps(grown_apart())
+  screen = user.press("{right}\r")
+  expect screen.contains("0 waiting, 7 disputed, 14 kept, 3 merged, 0 discarded")
+  for title in ["A", "B", "C"] {
+    expect user.app.merge.kept_copy(user.at("L/Physics/{title}")) == user.at("R/Science/{title}")
+    expect user.home_of("L/Physics/{title}") == "Combined / Science"
+  }
+
+  expect user.app.merge.combined.fates[user.at("L/Physics/T")] is :disputed
+  expect user.rows() == first_rows[1..] and screen.contains("▶ Reading")
+  _ = user.press("u")
+  user.expect_first_rows()
+}
+
+test "Enter leaves alone a dispute that was already settled" {
+  var user = grown_apart()
+  _ = user.press("a3{right}\r4")
+  expect user.rows()[..2] == ["Physics Science 2 best match", "Reading Science 2"]
+  _ = user.press("\r")
+  expect ["A", "B", "C"].map(title => user.home_of("L/Physics/{title}") else "")
+    == ["Combined / Science", "Combined / Physics", "Combined / Physics"]
+}
+
+test "after Enter the selection keeps its position, or goes to the last row" {
+  var user = on_overlaps(Driver.new("A[ a ] B[ b ] C[ c ] D[ d ]", "X[ a b c d ]"))
+  expect user.press("{down}{down}\r").contains("▶ D")
+  expect user.press("\r").contains("▶ B")
+  expect user.press("\r\r").contains("None.")
+}
