@@ -122,8 +122,7 @@ pub fn App.select_overlap(edit self, at: Size) {
 
 // Whether a row is marked "best match".
 pub fn App.is_marked(self, row: Overlap) -> Bool {
-  @best_matches.get(row.first) == row.second
-    and [row.first, row.second].all(id => @merge.chosen.partner(id) is none)
+  @best_matches.get(row.first) == row.second and row.obstacle(@merge) is none
 }
 
 // Gives the selected row's disputes to the folder that's chosen.
@@ -135,6 +134,24 @@ pub fn App.settle_overlap(edit self) {
   }
 
   @show_step(has_changed)
+}
+
+pub fn App.join_overlap(edit self) {
+  row = @overlaps.rows[@selected_overlap]
+  if row.obstacle(@merge) is some(refusal) {
+    @notice = refusal.message
+  } else {
+    @decide([:pair(row.first, row.second)])
+  }
+}
+
+pub fn App.join_marked(edit self) {
+  pairs =
+    @overlaps.rows.filter(row => @is_marked(row)).map(row => Decision.pair(row.first, row.second))
+
+  // If they're refused or there are none, `decide` says that instead.
+  @notice = "Joined {pairs.size.with_noun("pair", "pairs")} of folders."
+  @decide(pairs)
 }
 
 // It starts at the home that was picked, if there's one.

@@ -16,6 +16,8 @@ pub type Decision =
 pub table Refusal | message: Str {
   not_two_folders | "Select a folder below the top of each collection."
   already_paired  | "One of those folders is already in a pair."
+  top_is_joined   | "The top can't be joined with a folder."
+  one_collection  | "Both of those folders are from one collection."
   not_paired      | "That isn't a paired folder."
   top_stays       | "The top of a collection can't be moved."
   not_a_folder    | "A branch can only be carried into a folder."

@@ -1,5 +1,5 @@
 // Folders of the combined tree that are best decided two at a time.
-import ./choices { Decision }
+import ./choices { Decision, Refusal }
 import ./combined { Dispute }
 import ./merge { Merge }
 import ./sources { Id }
@@ -49,6 +49,14 @@ fn two_homes(merge: Merge, dispute: Dispute) -> (Id, Id)? {
   }
 
   if one == other { none } else { (min(one, other), max(one, other)) }
+}
+
+// Why the two folders can't be joined, short of one ending up inside itself. A pair is from both
+// collections, so that reason comes last.
+pub fn Overlap.obstacle(self, merge: Merge) -> Refusal? {
+  if @first == sources.left_top { return :top_is_joined }
+  if [@first, @second].any(id => merge.chosen.partner(id) is not none) { return :already_paired }
+  if merge.trees.side(@first) == merge.trees.side(@second) { :one_collection } else { none }
 }
 
 // Gives each open dispute between just these two folders to `home`, as one step. Returns whether

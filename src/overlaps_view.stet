@@ -49,6 +49,8 @@ pub fn show(edit app: App) {
   if ui.is_pressed(:left) { app.is_second_chosen = false }
   if ui.is_pressed(:right, help: "other folder") { app.is_second_chosen = true }
   if ui.is_pressed(:enter, help: "make it home") { app.settle_overlap() }
+  if ui.is_pressed(:char('p'), help: "join") { app.join_overlap() }
+  if ui.is_pressed(:char('a'), help: "join marked") { app.join_marked() }
 }
 
 fn cell(app: App, row: Overlap, column: Size) {

@@ -491,3 +491,96 @@ test "after Enter the selection keeps its position, or goes to the last row" {
   expect user.press("\r").contains("▶ B")
   expect user.press("\r\r").contains("None.")
 }
+
+// Types the keys, and expects the message and no step.
+fn Driver.expect_no_step(edit self, keys: Str, message: Str) {
+  (before, rows) = (copy @app.merge.chosen.value, @rows())
+  expect @press(keys).contains(message)
+  expect @app.merge.chosen.value == before and @rows() == rows
+}
+
+test "with no rows, the keys of Overlaps change nothing" {
+  var user = grown_apart()
+  user.expect_no_step("4" + each("\r", "p", "a"), "24 waiting")
+  expect not user.app.merge.has_decisions()
+}
+
+test "a joins the marked rows as one step, and says how many" {
+  var user = on_overlaps(grown_apart())
+  screen = user.press("a")
+  expect screen.contains("Joined 1 pair of folders.")
+  expect screen.contains("0 waiting, 7 disputed, 14 kept, 3 merged, 0 discarded")
+  expect user.rows() == ["Physics Reading 2", "Physics Later 1", "Recipes Recipes 0 twins"]
+  user.expect_no_step("p", "already in a pair")
+  user.expect_no_step("{down}p", "already in a pair")
+  _ = user.press("u")
+  user.expect_first_rows()
+}
+
+test "a joins only the rows that are there when it's pressed" {
+  // The two S folders are best matches, but have no row until their parents are one.
+  var user = Driver.new("A[ a b c d S[ s t ] ] B[ e f g h ]", "X[ a b S[ s t x ] ] Y[ e f ]")
+  _ = user.press("2a")
+  user.app.decide([:pick(user.at("L/A/S/s")), :pick(user.at("L/A/S/t"))])
+  _ = user.press("4")
+  expect user.rows() == ["A X 2 best match", "B Y 2 best match"]
+  expect user.press("a").contains("Joined 2 pairs") and user.rows() == ["S S 0 best match, twins"]
+  expect user.press("u").contains("8 disputed")
+}
+
+test "folders aren't joined if one would be inside itself" {
+  var user = grown_apart()
+  _ = user.press("a")
+  user.app.outline(:combined).go_to(user.at("R/Science"))
+  _ = user.press_on("L/Physics", "i4")
+  expect user.rows() == first_rows
+  user.expect_no_step(each("p", "a"), "inside itself")
+}
+
+test "a is refused as a whole, even if each row could be joined alone" {
+  var user = Driver.new("A[ a b c d ] B[ e f g h ] C[ i j k l ]", "X[ a b ] Y[ e f ] Z[ i j ]")
+  _ = user.press("a")
+  user.app.decide([
+    :carry_into(user.at("L/B"), user.at("R/Z")),
+    :carry_into(user.at("L/C"), user.at("R/Y")),
+  ])
+  _ = user.press("4")
+  user.expect_no_step("a", "inside itself")
+  _ = user.press(down.repeat(each(0..3)) + "p")
+  expect user.rows().size == 2
+}
+
+test "p joins a row that isn't marked, but not the top" {
+  var user = on_overlaps(Driver.new("W Tax[ X Y ]", "Garden[ W X Z ]"))
+  expect user.rows() == ["Combined Garden 1", "Tax Garden 1"]
+  user.expect_no_step("a", "That changes nothing.")
+  user.expect_no_step("p", "The top can't be joined")
+  _ = user.press("{down}p")
+  expect user.app.merge.chosen.partner(user.at("L/Tax")) == user.at("R/Garden")
+  expect user.rows() == ["Combined Tax 1"]
+}
+
+test "p doesn't join two folders of one collection" {
+  (left, other) = each(("A[ a ] B[ a ]", ""), ("", "A[ a ] B[ a ]"))
+  var user = on_overlaps(Driver.new(left, other))
+  user.expect_no_step("p", "from one collection")
+}
+
+test "a whole merge is settled on Overlaps" {
+  var user = on_overlaps(grown_apart())
+  _ = user.press("a{right}\r\rp")
+  expect user.rows().is_empty()
+  screen = user.press("w")
+  expect screen.contains("and finish?") and not screen.contains("twins")
+  files = user.write()
+  expect bookmarks.read(files.collection) == samples.entries(
+    "Physics[ A B C T P1 P2 P3 P4 S1 S2 ] Reading[ D E R1 R2 ] Recipes[ Soup Cake ] Later[ L1 ]"
+  )
+  expect titles_in(files.record.cut_text("LINKS MERGED").1 else "").size == 7
+}
+
+fn Driver.write(edit self) -> results.Results {
+  _ = @press("y")
+  expect @app.wants_to_write
+  results.Results.of_merge(@app.merge) else panic("nothing is left to decide")
+}
