@@ -50,10 +50,15 @@ pub fn show(edit app: App) {
 
 fn write_dialog(edit app: App) {
   tally = app.merge.combined.tally
+  twins = app.overlaps.rows.count(row => row.are_twins)
   ui.dialog("write", "Write the collection and finish?", gap: 1, () => {
     ui.text(
       "{tally.kept} kept, {tally.merged} merged, {tally.discarded} discarded. The record lists each link that isn't kept."
     )
+    if twins > 0 {
+      ui.text("{twins.with_noun("row of twins remains", "rows of twins remain")} on Overlaps.")
+    }
+
     if ui.is_pressed(:char('y'), help: "write") { (app.dialog, app.wants_to_write) = (none, true) }
     go_back_keys(edit app)
   })

@@ -584,3 +584,20 @@ fn Driver.write(edit self) -> results.Results {
   expect @app.wants_to_write
   results.Results.of_merge(@app.merge) else panic("nothing is left to decide")
 }
+
+test "twins don't stop a write, but the question counts them" {
+  var user = grown_apart()
+  _ = user.press("a3l4")
+  expect user.rows() == ["Recipes Recipes 0 twins"]
+  user.expect_no_step("\r", "That changes nothing.")
+  expect user.press("w").contains("1 row of twins remains")
+  files = user.write()
+  expect bookmarks.read(files.collection) == samples.entries(
+    "Physics[ A B C T P1 P2 P3 P4 ] Reading[ D E R1 R2 ] Recipes[ Soup ] Science[ S1 S2 ] Later[ L1 ] Recipes[ Cake ]"
+  )
+}
+
+test "twins are counted even if she has never been to Overlaps" {
+  var user = Driver.new("A[ a ] B[ b ]", "A[ x ] B[ y ]")
+  expect user.press("aw").contains("2 rows of twins remain")
+}
