@@ -9,7 +9,7 @@ Export each collection from its browser as HTML. To try it on the two small ones
     stet build
     tmp/main demo/laptop.html demo/office.html tmp/merged
 
-There are three screens. `?` explains every key, and `u` undoes a step.
+There are four screens. `?` explains every key, and `u` undoes a step.
 
 1. **Pairings.** Enter accepts a proposed pair of folders, and `s` swaps which name it keeps.
 2. **Branches.** `c` carries a branch or a link into the combined tree, and `x` discards it. `a`
@@ -17,6 +17,13 @@ There are three screens. `?` explains every key, and `u` undoes a step.
    a folder spares whatever you placed from inside it, and says how many links that is.
 3. **Disputes.** A link that was carried to different folders needs one home. Left and Right choose
    it, and Enter picks it.
+4. **Overlaps.** Each row is two folders of the combined tree, and counts the open disputes that have
+   just those two homes. Left and Right choose a folder, and Enter makes it the home of them all. `p`
+   joins the two folders instead, and `a` joins every row that's marked "best match". That mark means
+   that they're unpaired, share at least two addresses and are each other's best match, even if they
+   share less than half. Twins have a row too: two unpaired folders, one from each collection, that
+   are the only two of their name in one folder. They don't stop you from writing. A dispute with
+   three or more homes is in no row, so settle it on Disputes, or join some of its homes.
 
 Once every link is decided, `w` creates the folder that you named, with two files in it.
 bookmarks.html is the collection, for a browser to import. discarded.txt lists each link that was

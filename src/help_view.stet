@@ -23,6 +23,14 @@ const guide = """
     l, r  give the rest their left or right homes
     x     discard the disputed copies
 
+  4 Overlaps: two folders that dispute links, or that are twins
+    Left, Right  choose a folder               Enter  give it those links
+    p  join the two folders                    a  join all marked rows
+
+    best match  each is more like the other than any other folder is
+    twins       one from each side, with the same name in the same folder
+    A link that has three or more homes is only on Disputes.
+
   u undo   w write the results and finish   q quit
   """
 

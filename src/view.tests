@@ -151,6 +151,7 @@ test "the help lists the keys and the tracking parameters" {
   var user = Driver.new("a", "b")
   expect user.press("?").contains("put it back")
   expect user.press("\x1b[F").contains("utm_source")
+  expect user.press("").contains("join the two folders")
   expect not user.press("\x1b").contains("utm_source")
 }
 
