@@ -33,7 +33,7 @@ pub fn show(edit app: App) {
   scattered = app.overlaps.scattered
   if scattered > 0 {
     ui.label(
-      " {scattered.with_noun("dispute has", "disputes have")} three or more homes. Press 3 to settle those.",
+      " {scattered.with_noun("dispute has", "disputes have")} three or more homes, and so no row.",
       style: Style { color: :yellow },
     )
   }
