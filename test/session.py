@@ -18,8 +18,9 @@ import termios
 import time
 import urllib.parse
 
-LINKS = int(sys.argv[1]) if len(sys.argv) > 1 else 50_000
-FOLDER_SIZE = 25
+LINKS = int(sys.argv[1]) if len(sys.argv) > 1 else 100_000
+FOLDER_SIZE = 50
+FIRST_BRANCH = 5 * FOLDER_SIZE
 ROWS, COLUMNS = 40, 140
 rng = random.Random(1)
 
@@ -31,7 +32,7 @@ def address(page):
 
 
 def write_collection(name, strays_from):
-    """Both sides have the same folders under different names. One link in ten is a stray, which
+    """Both sides have the same folders under different names. One link in fourteen is a stray, which
     may be anywhere on the other side, and every folder links to one home page. Folders nest five
     deep."""
     lines, addresses = ["<DL><p>"], []
@@ -41,7 +42,7 @@ def write_collection(name, strays_from):
         for page in range(first, first + FOLDER_SIZE):
             stray = strays_from + rng.randrange(LINKS)
             addresses.append("https://home.test/" if page == first else
-                             address(stray if rng.random() < 0.1 else page))
+                             address(stray if rng.random() < 1 / 14 else page))
             lines.append(f'<DT><A HREF="{html.escape(addresses[-1])}">Page {page} é</A>')
         if not is_nested:
             lines.append("</DL><p>" * 5)
@@ -119,11 +120,20 @@ program = subprocess.Popen(
     stdin=child_end, stdout=child_end, stderr=child_end, env={**os.environ, "TERM": "xterm"})
 try:
     press("", r"\[ \] left 0 +right 0 ")
+    disputed = int(press("2a", r"\n0 waiting, (\d+) disputed")[1])
+    count = int(press("4", r"(\d+) best match")[1])
+    press("\x1b[C", "▶ right")
+    # These disputes have one copy in each folder.
+    press("\r", rf"\n0 waiting, {disputed - 2 * count} disputed")
+    press("p", rf"\n0 waiting, (?!{disputed - 2 * count} )")
+    press("a", f"Joined {LINKS // FOLDER_SIZE - 2:,} pairs")
+    press("uuuu1", rf"\n{len(originals)} waiting")
     press("a", r"\[x\] left 0 ")
     press("2", "Combined")
     press("a", r"\n0 waiting")
     press("u", rf"\n{len(originals)} waiting")
-    press("\x1b[Bxa", r"\n0 waiting.* 125 discarded")
+    press("\x1b[Bxa", rf"\n0 waiting.* {FIRST_BRANCH} discarded")
+    press("4" + "\r" * 3, "Overlapping")
     press("3l", "home on the left")
     still_open = int(press("r", r"(\d+) still disputed.*right")[1])
     press("\r" * still_open, r"\n0 waiting, 0 disputed")
@@ -141,7 +151,7 @@ with open("out/discarded.txt", encoding="utf-8") as file:
                          for part in file.read().split("LINKS MERGED"))
 
 kept_pages = set(map(page_of, links.found))
-assert discarded == left[:125]
+assert discarded == left[:FIRST_BRANCH]
 assert collections.Counter(links.found + discarded + merged) == collections.Counter(originals)
 assert len(kept_pages) == len(links.found), "an address is there twice"
-assert kept_pages == set(map(page_of, originals[125:])), "a page was lost"
+assert kept_pages == set(map(page_of, originals[FIRST_BRANCH:])), "a page was lost"
