@@ -72,7 +72,7 @@ Overlaps
 - Enter keeps the copy in the chosen folder that's picked already, or else the first there. Those
   are the titles that are listed under each folder.
 - Left chooses the first folder and Right the second. The choice returns to the first on another
-  row, and after any step or undo.
+  row, after any step or undo, and on a return to the screen.
 - `p` never withdraws a pair here. It's refused for the top, a paired folder, two folders of one
   collection, or a folder inside itself, and gives the first of those reasons that applies.
 - `a` joins the rows that are marked when it's pressed, or none if a folder would be inside itself.

@@ -30,6 +30,8 @@ pub data App {
   selected_proposal: Size = 0,
   selected_dispute: Size = 0,
   selected_home: Size = 0,  // of that dispute's copies
+  // It's current only on its own screen and in the question before writing, since working it out
+  // would slow each step on the others.
   overlaps: Frozen<Overlaps>,
   selected_overlap: Size = 0,
   is_second_chosen: Bool = false,  // of that row's two folders
@@ -112,6 +114,15 @@ pub fn App.undo(edit self) {
 fn App.show_combined(edit self) {
   @outline(:combined).replace_rows(@merge.combined.rows)
   @select_dispute(min(@selected_dispute, max(@merge.combined.disputes.size - 1, 0)))
+  if @screen is :overlaps { @refresh_overlaps() }
+}
+
+pub fn App.go_to(edit self, screen: Screen) {
+  @screen = screen
+  if screen is :overlaps { @refresh_overlaps() }
+}
+
+fn App.refresh_overlaps(edit self) {
   @overlaps = Frozen.of(Overlaps.new(@merge))
   @select_overlap(min(@selected_overlap, max(@overlaps.rows.size - 1, 0)))
 }
@@ -218,6 +229,7 @@ pub fn App.ask_to_write(edit self) {
     @go_to_open_dispute()
     @notice = "First pick a home for each disputed link."
   } else {
+    @refresh_overlaps()
     @dialog = :write
   }
 }

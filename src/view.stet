@@ -88,7 +88,7 @@ fn screen_titles(edit app: App) {
       }
 
       ui.label(title, style: Style { bold: is_current, dim: not is_current })
-      if ui.is_pressed(:char(screen.key)) { app.screen = screen }
+      if ui.is_pressed(:char(screen.key)) { app.go_to(screen) }
     }
 
     ui.spacer()

@@ -3,6 +3,7 @@ import ./samples
 import ./sources
 import ./results
 import ./bookmarks
+import ./overlaps { Overlaps }
 
 const down = "\x1b[B"
 const left_arrow = "\x1b[D"
@@ -601,4 +602,24 @@ test "twins don't stop a write, but the question counts them" {
 test "twins are counted even if she has never been to Overlaps" {
   var user = Driver.new("A[ a ] B[ b ]", "A[ x ] B[ y ]")
   expect user.press("aw").contains("2 rows of twins remain")
+}
+
+test "whatever is pressed, the overlaps on view are current, and only p or a joins folders" (
+  presses: [u8; 40],
+) {
+  keys = ["2a", "3", "4", "4", "\r", "\r", "a", "p", "u", "x", "l", "w", "n", "\t", down, right]
+  var user = on_overlaps(grown_apart())
+  folders = ["L/Physics", "L/Reading", "L/Recipes"].map(path => user.at(path))
+  for choice in presses {
+    key = keys[choice % keys.size]
+    before = folders.map(id => user.app.merge.chosen.partner(id))
+    _ = user.press(key)
+    if key is not "a" | "p" | "u" {
+      expect folders.map(id => user.app.merge.chosen.partner(id)) == before
+    }
+
+    if user.app.screen is :overlaps or user.app.dialog == :write {
+      expect user.app.overlaps.value == Overlaps.new(user.app.merge)
+    }
+  }
 }
