@@ -84,8 +84,8 @@ return, so they don't rule out a crash.
   which checks each copy, its folder and its lines in the record.
 - That undo restores the earlier choices, and that a duplicate's tags and other attributes survive.
 - **The screens,** including the count of spared links, and turning keys into decisions. A script
-  also merges 200,000 links through the built program, and every original link has to be in exactly
-  one of the files.
+  also merges 100,000 links through the built program, and every original link has to be in exactly
+  one of the files. Another uses Overlaps on 200,000 links in 4,000 folders.
 - That the two files appear together or not at all, on a simulated disk that fails.
 
 ## What's checked at run time
