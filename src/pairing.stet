@@ -125,6 +125,12 @@ pub fn compare(trees: Sources) -> Comparison {
   bests = index.best_of_each(trees)
   var proposals = List<Proposal>(), best_matches = Map<Id, Id>()
   for left in 0..trees.right_top {
+    invariant every pair in proposals {
+      belong_together(trees, pair.left, pair.right)
+        and pair.shared == in_both(trees, pair.left, pair.right, false)
+        and pair.total == in_either(trees, pair.left, pair.right, false)
+    }
+
     invariant every done: Id {
       every right: Id {
         if done < left and belong_together(trees, done, right) {
@@ -133,9 +139,22 @@ pub fn compare(trees: Sources) -> Comparison {
       }
     }
 
+    invariant every done: Id {
+      every right: Id {
+        (best_matches.get(done) == right) == (done < left and overlap_best(trees, done, right))
+      }
+    }
+
     best = bests.get(left) else continue
     (right, shared) = (best.folder, best.whole.shared)
     if bests.get(right)?.folder != left { continue }
+    prove is_best_match(trees, left, right) and is_best_match(trees, right, left)
+    prove every other: Id {
+      if is_best_match(trees, left, other) { other == right }
+    }
+
+    prove belong_together(trees, left, right)
+      == (index.holds_mostly(left, shared) and index.holds_mostly(right, shared))
     if shared >= 2 { best_matches[left] = right }
     if index.holds_mostly(left, shared) and index.holds_mostly(right, shared) {
       proposals.push(Proposal { left, right, shared, total: best.whole.total })
@@ -157,7 +176,15 @@ fn Index.best_of_each(self, trees: Sources) -> Map<Id, Match> {
   }
 
   var bests = Map<Id, Match>()
-  for folder, _ in @contents {
+  for folder in 0..trees.nodes.size {
+    invariant every done, best in bests { is_score(best, trees, done) }
+    invariant every done: Id {
+      every other: Id {
+        (bests.get(done)?.folder == other) == (done < folder and is_best_match(trees, done, other))
+      }
+    }
+
+    if trees.is_link(folder) or trees.is_top(folder) { continue }
     if @best_match(trees, folder) is some(best) { bests[folder] = best }
   }
 
