@@ -53,6 +53,9 @@ return, so they don't rule out a crash.
   be identical. Links are duplicates exactly when their addresses count as the same and aren't blank.
 - **Pairs.** Two folders are proposed exactly when each is a strictly better match for the other than
   any rival, and has more than half of its addresses in the other. That includes the counting.
+  The folders that Overlaps may mark are exactly those that are each other's best match in that way
+  and share at least two addresses. That a row is marked just for those, while they're unpaired, is
+  only tested.
 - **Decisions.** A step discards a link, picks a copy or joins two folders only if one of its
   decisions says so, and a step that's refused changes nothing. After any step or undo, the combined
   tree, the disputes and the tally are those of the current choices.
@@ -63,6 +66,9 @@ return, so they don't rule out a crash.
 - **Disputes.** A link gives up its folder only for a copy that you picked. Every disputed link is on
   the list of open disputes, and a pick ends its dispute with that copy kept. Otherwise the first of
   the copies in one folder is kept.
+- **Overlaps.** Each open dispute that has exactly two homes has a row, and a row counts each dispute
+  between its two folders once, and no other. Giving a row to one of them ends each of those disputes
+  with a copy kept there, and no other link changes its fate or its folder.
 - **The collection.** There are no results while a link is waiting or disputed. Once there are, the
   collection has the address of each link that you didn't discard, or one that counts as the same,
   and has no address twice, apart from blank ones. Each kept link is there once, directly inside its
@@ -82,6 +88,9 @@ return, so they don't rule out a crash.
   where a moved branch stays after later steps, how long a folder counts as placed, the names of
   folders and which are left out. After random decisions, both files are compared with a slow model,
   which checks each copy, its folder and its lines in the record.
+- **The rest of Overlaps:** which folders are twins, the order of the rows, that there are no others,
+  the count of disputes with three or more homes, and which of a folder's copies is kept. The slow
+  model checks those too. Generated keys check that the rows on the screen are current.
 - That undo restores the earlier choices, and that a duplicate's tags and other attributes survive.
 - **The screens,** including the count of spared links, and turning keys into decisions. A script
   also merges 100,000 links through the built program, and every original link has to be in exactly

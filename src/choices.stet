@@ -130,6 +130,19 @@ pub fn Choices.apply(edit self, trees: Sources, decision: Decision) {
     }
   }
 
+  // A pick changes only the marks of its own address's carried copies.
+  claim if decision is :pick(link) {
+    identical(self, Choices { ..old self, marks: @marks }) and every id, was in old @marks {
+      id == link
+        or @marks[id]
+          == if trees.groups[id] == trees.groups[link] and was.is_carried() {
+            Mark.yields
+          } else {
+            was
+          }
+    }
+  }
+
   // And each decision takes effect.
   claim match decision {
     :pair(a, b) => fails or @partner(a) == b
@@ -225,6 +238,39 @@ pub spec fn Choices.changed_only_by(
     and every a, b in @partners {
       before.partners.get(a) == b or decisions.has(:pair(a, b)) or decisions.has(:pair(b, a))
     }
+}
+
+pub spec fn has_pick_for(decisions: [Decision], trees: Sources, id: Id) -> Bool {
+  id < trees.nodes.size and any decision in decisions {
+    decision is :pick(link) and link < trees.nodes.size and trees.groups[link] == trees.groups[id]
+  }
+}
+
+pub spec fn Choices.only_picks_carried(self, decisions: [Decision]) -> Bool {
+  every decision in decisions {
+    decision is :pick(link) and link < @marks.size and @marks[link] is :carried | :picked | :yields
+  }
+}
+
+// Of each address that was picked for, one of those picks stands and the other carried copies
+// yield. All else is as it was.
+pub spec fn Choices.follows_picks(
+  self,
+  picks: [Decision],
+  trees: Sources,
+  before: Choices,
+) -> Bool {
+  @marks.size == before.marks.size == trees.nodes.size and every id, mark in @marks {
+    @home(trees, id) == before.home(trees, id)
+      and if has_pick_for(picks, trees, id) and before.marks[id] is :carried | :picked | :yields {
+        (mark is :yields or (mark is :picked and picks.has(:pick(id))))
+          and any link, its_mark in @marks {
+            trees.groups[link] == trees.groups[id] and its_mark is :picked
+          }
+      } else {
+        mark == before.marks[id]
+      }
+  }
 }
 
 // This copy is picked, and no other has been carried since.

@@ -1,6 +1,8 @@
 // What becomes of each link, given what the user has said about it and its duplicates.
 import ./sources { Id }
 
+part proofs/fates
+
 // What the user has said about a node. One that's `picked` is the copy of its address that she
 // chose to keep, and one that `yields` had been carried when she picked another.
 pub type Mark = waiting | carried | picked | yields | discarded

@@ -40,11 +40,20 @@ pub fn Merge.decide(edit self, take decisions: List<Decision>) -> Bool {
     }
   }
 
+  // A step that only picks among carried copies makes those picks, and changes nothing else.
+  claim if succeeds and (old @chosen).only_picks_carried(old decisions) {
+    @chosen.follows_picks(old decisions, @trees.value, old @chosen.value)
+  }
+
   var draft = copy @chosen.value
   for at, decision in decisions {
     invariant draft.changed_only_by(decisions[..at], @trees.value, @chosen.value)
     invariant if decisions[..at].last() is some(:pick(link)) {
       draft.is_latest_pick(@trees.value, link)
+    }
+
+    invariant if @chosen.only_picks_carried(decisions) {
+      draft.follows_picks(decisions[..at], @trees.value, @chosen.value)
     }
 
     draft.apply(@trees.value, decision)

@@ -12,6 +12,14 @@ pub proof fn pick_ends_dispute(tree: Combined, trees: Sources, chosen: Choices, 
   prove fates.is_unchallenged(standings_of(trees, chosen), link)
 }
 
+pub proof fn kept_copy_is_the_pick(tree: Combined, trees: Sources, chosen: Choices, kept: Id) {
+  require tree.follows(trees, chosen), kept < trees.nodes.size, tree.fates[kept] is :kept
+
+  claim every link, mark in chosen.marks {
+    if trees.groups[link] == trees.groups[kept] and mark is :picked { link == kept }
+  }
+}
+
 pub proof fn merges_stay_in_their_group(tree: Combined, trees: Sources, chosen: Choices) {
   require tree.follows(trees, chosen)
 
