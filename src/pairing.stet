@@ -149,9 +149,6 @@ pub fn compare(trees: Sources) -> Comparison {
     (right, shared) = (best.folder, best.whole.shared)
     if bests.get(right)?.folder != left { continue }
     prove is_best_match(trees, left, right) and is_best_match(trees, right, left)
-    prove every other: Id {
-      if is_best_match(trees, left, other) { other == right }
-    }
 
     prove belong_together(trees, left, right)
       == (index.holds_mostly(left, shared) and index.holds_mostly(right, shared))
@@ -177,7 +174,6 @@ fn Index.best_of_each(self, trees: Sources) -> Map<Id, Match> {
 
   var bests = Map<Id, Match>()
   for folder in 0..trees.nodes.size {
-    invariant every done, best in bests { is_score(best, trees, done) }
     invariant every done: Id {
       every other: Id {
         (bests.get(done)?.folder == other) == (done < folder and is_best_match(trees, done, other))

@@ -31,27 +31,4 @@ pub proof fn depends_on_its_group(
   require agree_on(was, now, was[id].group), has_one_pick_at_most(was, was[id].group)
 
   claim after[id] == before[id]
-
-  stays_settled(before, was, after, now, id)
-  stays_settled(after, now, before, was, id)
-}
-
-proof fn stays_settled(before: [Fate], was: [Standing], after: [Fate], now: [Standing], id: Id) {
-  require follow_from(before, was), follow_from(after, now), id < was.size
-  require agree_on(was, now, was[id].group), has_one_pick_at_most(was, was[id].group)
-
-  claim if before[id] is :kept | :merged(_) { after[id] == before[id] }
-
-  if before[id] is :kept | :merged(_) {
-    kept = if before[id] is :merged(other) { other } else { id }
-    prove every at, node in was {
-      if node.group == was[id].group and node.mark is :carried | :picked | :yields {
-        at == kept or before[at] == :merged(kept)
-      }
-    }
-
-    prove if was[kept].mark is :picked { is_unchallenged(now, kept) }
-    prove after[kept] is not :disputed
-    prove after[kept] is :kept
-  }
 }

@@ -73,10 +73,6 @@ proof fn picks_are_carried(merge: Merge, picks: [Decision], home: Id, other: Id)
   claim merge.chosen.only_picks_carried(picks)
 
   prove every id, fate in merge.combined.fates {
-    if is_disputed_between(merge, id, home, other) { fate is :disputed }
-  }
-
-  prove every id, fate in merge.combined.fates {
     if fate is :disputed { merge.chosen.marks[id] is :carried | :picked | :yields }
   }
 }
