@@ -26,6 +26,7 @@ const guide = """
   4 Overlaps: two folders that dispute links, or that are twins
     Left, Right  choose a folder               Enter  give it those links
     p  join the two folders                    a  join all marked rows
+    Tab  go to a folder's disputed links, to scroll them
 
     best match  each is more like the other than any other folder is
     twins       one from each side, with the same name in the same folder

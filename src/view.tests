@@ -623,3 +623,11 @@ test "whatever is pressed, the overlaps on view are current, and only p or a joi
     }
   }
 }
+
+test "a row's links can be scrolled, and its keys still work there" {
+  links = List.filled_by(30, at => "link{at}").join(" ")
+  var user = on_overlaps(Driver.new("A[ {links} ]", "X[ {links} ]"))
+  expect not user.press("").contains("link29") and user.press("\t\x1b[F").contains("link29")
+  expect user.press("{right}\r").contains("0 disputed")
+  expect user.home_of("L/A/link29") == "Combined / X"
+}
