@@ -1,5 +1,9 @@
 # Notes
 
+## Open questions
+- Should a link that `--moved` gives the address of another be merged with it? The ticket doesn't
+  say, and writing both would break rule 3. So for now they're duplicates, as "Moved sites" says.
+
 ## Rules that must always hold
 1. I never lose a link unawares. Each one is kept, merged with its duplicate, or discarded by me,
    and the record lists all that weren't kept.
@@ -11,6 +15,7 @@
 6. A link that I placed with `i` is never discarded by an `x` on a folder that it came from.
 7. Enter on a row of Overlaps settles exactly the disputes that the row counts. No other link
    changes its fate or its folder.
+8. A move changes nothing in an address but its host, and only a host that I named.
 
 ## Other rules
 Addresses
@@ -24,6 +29,15 @@ Addresses
   another.
 - A duplicate's note is left out only if the kept note already has it, as whole lines. The same goes
   for the notes of two paired folders.
+
+Moved sites
+- Addresses are compared as they'll be written. So links that are the same after `--moved` are
+  duplicates like any others: they're merged or disputed, and count toward pairs and Overlaps.
+- Case still counts there. With `old.test=New.test`, links to `old.test` and `OLD.test` can be
+  duplicates of each other and of one to `New.test`, but not of one to `new.test`.
+- The host follows the last `@` before the path, the query or the fragment. An address that has a
+  `\` before those isn't moved, since browsers and other programs disagree about its host.
+- The record spells OLD and NEW as they were typed.
 
 Pairs
 - A match is scored by the addresses in both folders, over those in either, counting subfolders. A
