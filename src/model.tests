@@ -4,14 +4,15 @@ import random
 import ./bookmarks { Entry }
 import ./choices { Decision }
 import ./merge { Merge }
+import ./moves { Move }
 import ./overlaps { Overlaps }
 import ./results { Results }
 import ./samples
 import ./sources { Id, Sources }
 
 // Each node has its own note, and its own title unless it's one of the folders that are called
-// "same". A link leads to one of a few pages, in its own spelling.
-data Node { parent: Id?, page: Int?, entry: Entry }
+// "same". A link leads to one of a few pages, in its own spelling, once its site has moved.
+data Node { parent: Id?, page: Int?, entry: Entry, new_address: Text? = none }
 type Status = waiting | carried | discarded
 data Pick { link: Id, passed_over: List<Id> }
 data Pair { left: Id, right: Id, has_right_name: Bool = false }
@@ -23,7 +24,16 @@ type Model {
   picks: List<Pick> = [],
   pairs: List<Pair> = [],
   moves: Map<Id, Id> = Map(),
+  moved_sites: Map<Int, Int> = Map(),
 }
+
+// Any site may move to any other, so there are chains, swaps and sites that become one.
+fn Model.draw_moved_sites(edit self, edit rng: random.Rng) -> List<Move> {
+  for _ in 0..rng.below(4) { @moved_sites[rng.below(4)] = rng.below(4) }
+  @moved_sites.map((from, to) => Move { from: "P{from}.test", to: "p{to}.test" })
+}
+
+fn spell(site: Int?, id: Id) -> Text? { "https://p{try site}.test{"/".repeat(id % 2)}?gclid={id}" }
 
 // Draws a collection, and returns it as the reader would.
 fn Model.draw_tree(edit self, edit rng: random.Rng, title: Str) -> List<Entry> {
@@ -32,11 +42,12 @@ fn Model.draw_tree(edit self, edit rng: random.Rng, title: Str) -> List<Entry> {
   for _ in 0..rng.below(12) {
     while open.size > 1 and rng.below(3) == 0 { _ = open.pop() }
     id = @nodes.size
-    page: Int? = if rng.below(3) == 0 { none } else { rng.below(3) }
-    address = page.map(number => "https://p{number}.test{"/".repeat(id % 2)}?gclid={id}")
+    site: Int? = if rng.below(3) == 0 { none } else { rng.below(3) }
+    page = site.map(number => @moved_sites.get(number) else number)
+    (address, new_address) = (spell(site, id), spell(page, id))
     name = if page is none and rng.below(2) == 0 { "same" } else { "n{id}" }
     entry = Entry { depth: open.size - 1, title: name, address, note: "({id})" }
-    @nodes.push(Node { parent: open.last(), page, entry })
+    @nodes.push(Node { parent: open.last(), page, entry, new_address })
     if page is none { open.push(id) }
   }
 
@@ -201,7 +212,8 @@ fn Model.entry(self, id: Id, depth: Size) -> Entry {
     [id] + @carried_copies(id).filter(other => other != id)
   }
 
-  Entry { ..@nodes[parts[0]].entry, depth, note: parts.map(part => "({part})").join("\n") }
+  note = parts.map(part => "({part})").join("\n")
+  Entry { ..@nodes[parts[0]].entry, depth, address: @nodes[id].new_address, note }
 }
 
 // The homes of each open dispute in order, by its page.
@@ -252,7 +264,7 @@ fn Model.section(self, heading: Str, ids: [Id]) -> Text {
     if node.entry.address is some(address) { text.add("Address: {address}\n") }
     text.add("Was in:  {@original_path(node.parent else 0)}\nNote:    ({id})\n")
     if @keeper(id) is some(kept) {
-      text.add("Kept as: {@nodes[kept].entry.address else ""}\n")
+      text.add("Kept as: {@nodes[kept].new_address else ""}\n")
       text.add("Kept in: {@combined_path(@home(kept))}\n")
     }
   }
@@ -269,6 +281,7 @@ fn Model.record(self) -> Text {
   kept = links.size - merged.size - discarded.size
   "\n{kept} kept, {merged.size} merged with a duplicate, {discarded.size} discarded\n"
     + "Tracking parameters: gclid\n"
+    + @moved_sites.map((from, to) => "Moved: P{from}.test to p{to}.test\n").join("")
     + @section("DISCARDED LINKS", discarded)
     + @section("LINKS MERGED WITH A DUPLICATE", merged)
     + @section("FOLDERS LEFT OUT, WITH NOTHING TO HOLD", folders)
@@ -318,10 +331,11 @@ fn expect_the_same(merge: Merge, model: Model) {
 
 test "both files are what the model says, whatever is decided" (seed: u64) {
   var rng = random.new(seed), model = Model {}
+  moved = model.draw_moved_sites(edit rng)
   left = model.draw_tree(edit rng, "L")
   model.right_top = model.nodes.size
   right = model.draw_tree(edit rng, "R")
-  var merge = Merge.new(Sources.new("L", left, "R", right, ["gclid"]))
+  var merge = Merge.new(Sources.new("L", left, "R", right, ["gclid"], moved))
   for _ in 0..rng.below(40) {
     [kind, first, second] = [0, 1, 2].map(_ => u8(rng.below(256))) else panic("there are three")
     decide_in_both(edit merge, edit model, samples.any_decision(merge, kind, first, second))

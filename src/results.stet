@@ -33,13 +33,14 @@ fn collection(merge: Merge) -> List<Entry> {
   claim result.size == merge.combined.rows.size - 1
   claim every at, entry in result { stands_for(entry, merge, merge.combined.rows[at + 1]) }
 
-  // Unless she discarded a link, it has the link's address, or one that counts as the same.
+  // Unless she discarded a link, it has the link's new address, or one that counts as the same.
   claim if merge.is_finished() {
     every id, node in merge.trees.nodes {
-      if node.entry.address is some(original) and merge.chosen.marks[id] is not :discarded {
+      if node.new_address(merge.trees.moved) is some(own)
+          and merge.chosen.marks[id] is not :discarded {
         any entry in result {
           entry.address is some(kept)
-            and (kept == original or sources.are_same(kept, original, merge.trees.tracking))
+            and (kept == own or sources.are_same(kept, own, merge.trees.tracking))
         }
       }
     }
@@ -59,20 +60,21 @@ fn collection(merge: Merge) -> List<Entry> {
   proof combined.kept_links_differ(merge.combined.value, merge.trees.value, merge.chosen.value)
   entries = merge.combined.rows[1..].map(row => entry_for(merge, row))
   prove every at in 1..merge.combined.rows.size {
-    entries[at - 1].address == merge.trees.nodes[merge.combined.rows[at].id].entry.address
+    entries[at - 1].address
+      == merge.trees.nodes[merge.combined.rows[at].id].new_address(merge.trees.moved)
   }
 
   proof combined.carried_links_live_on(merge.combined.value, merge.trees.value, merge.chosen.value)
   entries
 }
 
-// A link has its own title and address, and the notes of all that were merged into it. A pair of
-// folders has the notes of both.
+// A link has its own title, its own address after any move, and the notes of all that were merged
+// into it. A pair of folders has the notes of both.
 spec fn stands_for(entry: Entry, merge: Merge, row: Row) -> Bool {
   if row.id >= merge.trees.nodes.size { return false }
   own = merge.trees.nodes[row.id].entry
   entry.depth + 1 == row.depth
-    and entry.address == own.address
+    and entry.address == merge.trees.nodes[row.id].new_address(merge.trees.moved)
     and has_note(entry.note, own.note)
     and (every id, node in merge.trees.nodes {
       if merge.chosen.partner(row.id) == id { has_note(entry.note, node.entry.note) }
@@ -92,7 +94,13 @@ fn entry_for(merge: Merge, row: Row) -> Entry {
   claim stands_for(result, merge, row)
 
   namesake = merge.chosen.namesake(row.id)
-  var entry = Entry { ..merge.trees.nodes[namesake].entry, depth: row.depth - 1 }
+  node = merge.trees.nodes[namesake]
+  var entry = Entry {
+    ..node.entry,
+    depth: row.depth - 1,
+    address: node.new_address(merge.trees.moved),
+  }
+
   proof bookmarks.has_itself(entry.note)
   if merge.chosen.partner(namesake) is some(partner) {
     entry.absorb(merge.trees.nodes[partner].entry)
@@ -180,6 +188,7 @@ fn record(merge: Merge) -> Text {
 
     """
 
+  for move in trees.moved { text.add("Moved: {move.from} to {move.to}\n") }
   add_section(edit text, merge, "DISCARDED LINKS", left_out.discarded)
   add_section(edit text, merge, "LINKS MERGED WITH A DUPLICATE", left_out.merged)
   add_section(edit text, merge, "FOLDERS LEFT OUT, WITH NOTHING TO HOLD", left_out.folders)
@@ -221,7 +230,8 @@ fn describe(merge: Merge, id: Id) -> Text {
     if name == "shortcuturl" { lines.add(field("Keyword", value)) }
   }
 
-  if merge.kept_copy(id) is some(kept) and trees.nodes[kept].entry.address is some(address) {
+  if merge.kept_copy(id) is some(kept)
+      and trees.nodes[kept].new_address(trees.moved) is some(address) {
     lines.add(address_field("Kept as", address) + field("Kept in", merge.home_path(kept)))
   }
 

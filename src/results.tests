@@ -1,4 +1,5 @@
 import ./choices
+import ./moves { Move }
 import ./samples { any_decision, both, generated }
 import ./sources { Sources }
 
@@ -114,6 +115,38 @@ test "a note survives a merge even if it's a part of a longer one" {
   expect merge.decide([:pair(1, 4)])
   expect bookmarks.read(finish(edit merge).collection).map(entry => entry.note)
     == ["Not for sharing\nfor sharing", "Cite in chapter 12\nCite in chapter 1"]
+}
+
+const renamed: List<Move> = [Move { from: "old.test", to: "new.test" }]
+
+test "a move leaves a link's title, note and other attributes" {
+  text = "https://old.test/a"
+  link = Entry {
+    depth: 0,
+    title: text,
+    address: text,
+    note: text,
+    attributes: [("icon_uri", text)],
+  }
+
+  var merge = Merge.new(Sources.new("L", [link], "R", [], [], renamed))
+  expect bookmarks.read(finish(edit merge).collection)
+    == [Entry { ..link, address: "https://new.test/a" }]
+}
+
+test "a link that moves to another's address is merged with it, unless a parameter differs" {
+  left = [Entry { depth: 0, title: "Old", address: "https://old.test/a?id=1" }]
+  right = [
+    Entry { depth: 0, title: "New", address: "https://new.test/a/?id=1", note: "Cite" },
+    Entry { depth: 0, title: "Other", address: "https://new.test/a?id=2" },
+  ]
+
+  var merge = Merge.new(Sources.new("L", left, "R", right, [], renamed))
+  results = finish(edit merge)
+  expect bookmarks.read(results.collection)
+    == [Entry { ..left[0], address: "https://new.test/a?id=1", note: "Cite" }, right[1]]
+  expect results.record.contains("Address: https://new.test/a/?id=1\n")
+  expect results.record.contains("Kept as: https://new.test/a?id=1\n")
 }
 
 fn addresses_in(entries: [Entry]) -> List<Text> { entries.filter_map(entry => entry.address) }

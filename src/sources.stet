@@ -1,6 +1,7 @@
 // The two original collections, which never change, and which of their links are duplicates.
 import ./address
 import ./bookmarks { Entry }
+import ./moves { Move }
 
 pub table Side | title: Str {
   left         | "Left"
@@ -22,6 +23,7 @@ pub type Sources {
   pub readonly nodes: List<Node>,
   pub readonly right_top: Id,
   pub readonly tracking: List<Text>,
+  pub readonly moved: List<Move>,
   // For each node, the number of its group, which is the first node that has the same address.
   pub readonly groups: List<Id>,
   // The links of each group that has more than one.
@@ -35,11 +37,15 @@ pub type Sources {
   claim @groups.size == @nodes.size
   claim are_numbered_by_first(@groups) and lists_each_group(@duplicates, @groups)
 
-  // Two nodes are in one group exactly if they're links with the same address.
+  // Two nodes are in one group exactly if they're links with the same address, after any move.
   claim every a in 0..@nodes.size {
     every b in 0..@nodes.size {
       (@groups[a] == @groups[b])
-        == (a == b or are_duplicates(key_of(@nodes[a], @tracking), key_of(@nodes[b], @tracking)))
+        == (a == b
+          or are_duplicates(
+            key_of(@nodes[a], @tracking, @moved),
+            key_of(@nodes[b], @tracking, @moved),
+          ))
     }
   }
 
@@ -52,20 +58,21 @@ pub fn Sources.new(
   right_title: Str,
   take right: List<Entry>,
   take tracking: List<Text>,
+  take moved: List<Move> = [],
 ) -> Sources {
   // Every original entry is a node.
   claim result.right_top == 1 + (old left).size
     and result.nodes.size == 2 + (old left).size + (old right).size
   claim are_below(result.nodes, left_top, old left)
     and are_below(result.nodes, result.right_top, old right)
-  claim result.tracking == old tracking
+  claim result.tracking == old tracking and result.moved == old moved
 
   var nodes = List<Node>()
   add_tree(edit nodes, left_title, left)
   right_top = nodes.size
   add_tree(edit nodes, right_title, right)
-  groups = group_by_key(nodes.map(node => key_of(node, tracking)))
-  Sources { nodes, right_top, tracking, duplicates: list_duplicates(groups), groups }
+  groups = group_by_key(nodes.map(node => key_of(node, tracking, moved)))
+  Sources { nodes, right_top, tracking, moved, duplicates: list_duplicates(groups), groups }
 }
 
 // A node's parent is the latest folder that's one level up, and a branch has just what's below it.
@@ -137,16 +144,20 @@ fn add_tree(edit nodes: List<Node>, title: Str, take entries: List<Entry>) {
   }
 }
 
-// Links whose addresses are blank have only their titles, so they're never duplicates.
-fn key_of(node: Node, tracking: [Text]) -> address.Key? {
+// The address that a link has in the new collection. A folder has none.
+pub fn Node.new_address(self, moved: [Move]) -> Text? { moves.apply(try @entry.address, moved) }
+
+// It goes by the new address, or else a move could put one address in the collection twice. Links
+// whose addresses are blank have only their titles, so they're never duplicates.
+fn key_of(node: Node, tracking: [Text], moved: [Move]) -> address.Key? {
   claim result
-    == if node.entry.address is some(text) and not text.is_blank() {
+    == if node.new_address(moved) is some(text) and not text.is_blank() {
       some(address.key(text, tracking))
     } else {
       none
     }
 
-  text = try node.entry.address
+  text = try node.new_address(moved)
   if text.is_blank() { none } else { address.key(text, tracking) }
 }
 

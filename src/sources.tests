@@ -25,4 +25,11 @@ test "duplicates go by the tracking list" {
   expect groups_of(["http://a.test", "http://a.test/?from=x", "http://a.test/?to=x"]) == [1, 1, 3]
 }
 
+test "duplicates go by the address that's written, in which case counts" {
+  hosts = ["old.test", "OLD.test", "New.test", "new.test", "a.test"]
+  links = hosts.map(host => Entry { depth: 0, title: "", address: "https://{host}" })
+  moved = [Move { from: "a.test", to: "old.test" }, Move { from: "old.test", to: "New.test" }]
+  expect Sources.new("L", links, "R", [], [], moved).groups[1..=5] == [1, 1, 1, 4, 5]
+}
+
 test "links with no address aren't duplicates" { expect groups_of(["", ""]) == [1, 2] }

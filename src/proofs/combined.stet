@@ -38,8 +38,8 @@ pub proof fn kept_links_differ(tree: Combined, trees: Sources, chosen: Choices) 
       if a != b
           and tree.fates[a] is :kept
           and tree.fates[b] is :kept
-          and node.entry.address is some(one)
-          and other.entry.address is some(two) {
+          and node.new_address(trees.moved) is some(one)
+          and other.new_address(trees.moved) is some(two) {
         not sources.are_same(one, two, trees.tracking)
       }
     }
@@ -58,20 +58,20 @@ pub proof fn carried_links_live_on(tree: Combined, trees: Sources, chosen: Choic
   require tree.follows(trees, chosen)
 
   claim every id, node in trees.nodes {
-    if node.entry.address is some(original) and tree.fates[id] is :kept | :merged(_) {
+    if node.new_address(trees.moved) is some(own) and tree.fates[id] is :kept | :merged(_) {
       any at in 1..tree.rows.size {
-        trees.nodes[tree.rows[at].id].entry.address is some(kept)
-          and (kept == original or sources.are_same(kept, original, trees.tracking))
+        trees.nodes[tree.rows[at].id].new_address(trees.moved) is some(kept)
+          and (kept == own or sources.are_same(kept, own, trees.tracking))
       }
     }
   }
 
   merges_stay_in_their_group(tree, trees, chosen)
   prove every id, node in trees.nodes {
-    if node.entry.address is some(original) and tree.fates[id] is :merged(other) {
+    if node.new_address(trees.moved) is some(own) and tree.fates[id] is :merged(other) {
       tree.fates[other] is :kept
-        and trees.nodes[other].entry.address is some(kept)
-        and sources.are_same(kept, original, trees.tracking)
+        and trees.nodes[other].new_address(trees.moved) is some(kept)
+        and sources.are_same(kept, own, trees.tracking)
     }
   }
 }
