@@ -37,7 +37,8 @@ Moved sites
   duplicates of each other and of one to `New.test`, but not of one to `new.test`.
 - The host follows the last `@` before the path, the query or the fragment. An address that has a
   `\` before those isn't moved, since browsers and other programs disagree about its host.
-- The record spells OLD and NEW as they were typed.
+- The record spells OLD and NEW as they were typed. An OLD that starts with a hyphen may have to be
+  joined to the option, as in `--moved=-a.test=b.test`.
 
 Pairs
 - A match is scored by the addresses in both folders, over those in either, counting subfolders. A

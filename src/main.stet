@@ -9,6 +9,7 @@ import extra/term_ui as ui
 import ./address
 import ./app { App }
 import ./bookmarks { Entry }
+import ./moves { Host, Move }
 import ./output
 import ./results { Results }
 import ./sources { Sources }
@@ -21,6 +22,7 @@ data Options {
   out: cli.File,             // a folder to create, for the combined collection and the record
   tracking: List<Name>,      // also ignore this parameter when comparing addresses
   not_tracking: List<Name>,  // don't ignore this parameter, though it's on the built-in list
+  moved: Moved,              // in the new collection, give links to the host OLD the host NEW
 }
 
 type Name = Text
@@ -29,12 +31,17 @@ type Name = Text
 
 const separators = ascii_set("?&;=#, ")
 
+type Moved = List<(Host, Host)>
+  where Set.of(it.map(((from, _)) => from.lower_ascii())).size == it.size,
+    "can't have the same OLD twice"
+
 Options is cli.Cli {
   left as "LEFT",
   right as "RIGHT",
   out as "OUT",
   tracking as "--tracking NAME",
-  not_tracking as "--not-tracking NAME"
+  not_tracking as "--not-tracking NAME",
+  moved as "--moved OLD=NEW"
 }
 
 fn Options.tracking_list(self) -> List<Text> {
@@ -86,8 +93,9 @@ fn run_on_screen(edit app: App, out: Path) -> ui.Ending {
 
 fn run(options: Options) -> u8 {
   (left, right) = (options.left, options.right)
+  moved = options.moved.map(((from, to)) => Move { from, to })
   var app = App.new(
-    Sources.new(left.text(), load(left), right.text(), load(right), options.tracking_list())
+    Sources.new(left.text(), load(left), right.text(), load(right), options.tracking_list(), moved)
   )
   output.rehearse(options.out.path()) catch e {
     fail Failure { message: "can't create the folder {options.out}: {e.reason}" }

@@ -184,3 +184,165 @@ test "the command line changes which parameters are tracking" with scenarios {
     expect run_command("a.html b.html out --tracking ref,from").exit_code == 2
   })
 }
+
+// Writes a collection that has these links at its top.
+fn write_links(name: Str, addresses: [Str]) {
+  links = addresses.map(text => Entry { depth: 0, title: "Link", address: copy text })
+  write_file(name, bookmarks.write(links))
+}
+
+// Writes the results, and returns the collection and the record.
+fn finish(app: HostProcess) -> (List<Entry>, Text) {
+  app.type_text("wy")
+  expect app.wait_for_exit(5s) == 0
+  collection = read_file("out/bookmarks.html") else panic("it was written")
+  (bookmarks.read(collection), read_file("out/discarded.txt") else panic("it was written"))
+}
+
+// Carries everything, and returns the collection's addresses and the record.
+fn merge_links(left: [Str], right: [Str], options: Str) -> (List<Text>, Text) {
+  write_links("a.html", left)
+  write_links("b.html", right)
+  app = start_command("a.html b.html out {options}", has_terminal: true)
+  press(app, "", "waiting")
+  press(app, "a", "\n0 waiting")
+  (entries, record) = finish(app)
+  (entries.filter_map(entry => entry.address), record)
+}
+
+test "a moved site has its new name in the collection, and its old one on screen" with scenarios {
+  is_moved = each(true, false)
+  original = "https://phys.old.test/people/?id=7&utm_source=x#top"
+  lab = Entry { depth: 0, title: "Lab" }
+  people = Entry { depth: 1, title: "People at phys.old.test", address: original }
+  with_files(() => {
+    write_file("a.html", bookmarks.write([lab, people]))
+    write_links("b.html", ["https://news.test/"])
+    options = if is_moved { "--moved phys.old.test=physics.new.test" } else { "" }
+    app = start_command("a.html b.html out {options}", has_terminal: true)
+    press(app, "", "2 waiting")
+    press(app, "n", original)
+    press(app, "a", "2 kept")
+    expect screen(app).contains(original)
+
+    (entries, record) = finish(app)
+    written = if is_moved {
+      "https://physics.new.test/people/?id=7&utm_source=x#top"
+    } else {
+      original
+    }
+
+    news = Entry { depth: 0, title: "Link", address: "https://news.test/" }
+    expect entries == [lab, Entry { ..people, address: written }, news]
+    expect record.contains("\n2 kept, ")
+    expect record.lines().filter(line => line.starts_with("Moved"))
+      == if is_moved { ["Moved: phys.old.test to physics.new.test"] } else { [] }
+  })
+}
+
+test "a host is moved in any case, whatever is around it" with scenarios {
+  with_files(() => {
+    (addresses, _) = merge_links(
+      ["HTTP://Old.Test:8080/a", "https://ann:pw@old.test?q=a@b"],
+      ["https://old.test#x", "http://old.test"],
+      "--moved old.test=New.test",
+    )
+    expect addresses == [
+      "HTTP://New.test:8080/a", "https://ann:pw@New.test?q=a@b", "https://New.test#x",
+      "http://New.test",
+    ]
+  })
+}
+
+test "a move that no link needs is still in the record" with scenarios {
+  others = [
+    "https://www.old.test/a",
+    "https://old.test.example/b",
+    "https://old.test@other.test/c",
+    "https://other.test/old.test?u=https://old.test/d",
+    "https://other.test/@old.test/e",
+    "ftp://old.test/f",
+    "javascript:open('https://old.test/g')",
+  ]
+
+  with_files(() => {
+    (addresses, record) = merge_links(others, [], "--moved old.test=new.test")
+    expect addresses == others.map(text => copy text)
+    expect record.contains("\nMoved: old.test to new.test\n")
+  })
+}
+
+test "the record has each address as it was, and the kept one as it's written" with scenarios {
+  with_files(() => {
+    write_links("a.html", ["https://old.test/a"])
+    write_links("b.html", ["https://old.test/a/?gclid=1", "https://old.test/b"])
+    app = start_command("a.html b.html out --moved old.test=new.test", has_terminal: true)
+    press(app, "", "3 waiting")
+    press(app, "\tnn", "https://old.test/b")
+    press(app, "xa", "0 waiting, 0 disputed, 1 kept, 1 merged, 1 discarded")
+
+    (entries, record) = finish(app)
+    expect entries.map(entry => entry.address) == ["https://new.test/a"]
+    expect record.contains("DISCARDED LINKS\n\nTitle:   Link\nAddress: https://old.test/b\n")
+    expect record.contains(
+      "DUPLICATE\n\nTitle:   Link\nAddress: https://old.test/a/?gclid=1\nWas in:  b.html\nKept as: https://new.test/a\n"
+    )
+  })
+}
+
+test "each link moves once, and the record has the moves in order" with scenarios {
+  with_files(() => {
+    (addresses, record) = merge_links(
+      ["https://a.test/1"],
+      ["https://b.test/2"],
+      "--moved a.test=b.test --moved b.test=c.test",
+    )
+    expect addresses == ["https://b.test/1", "https://c.test/2"]
+    expect record.contains(
+      " mkt_tok\nMoved: a.test to b.test\nMoved: b.test to c.test\n\nDISCARDED"
+    )
+  })
+}
+
+test "a link that moves to the address of one in another folder is disputed" with scenarios {
+  with_files(() => {
+    write_links("b.html", ["https://Old-2.test"])
+    app = start_command("a.html b.html out --moved old-2.test=a.test", has_terminal: true)
+    press(app, "", "2 waiting")
+    press(app, "aw", "First pick a home")
+    expect screen(app).contains("https://a.test/") and screen(app).contains("https://Old-2.test")
+    press(app, "r", "1 kept, 1 merged")
+    expect finish(app).0 == [Entry { depth: 0, title: "Link", address: "https://a.test" }]
+  })
+}
+
+test "a wrong --moved is refused, and nothing is written" with scenarios {
+  value = each(
+    "old.test",
+    "=new.test",
+    "old.test=",
+    "https://old.test=new.test",
+    "old.test=new.test/x",
+    "a.test=b.test --moved A.test=c.test",
+    "a.test=b.test --moved a.test=b.test",
+    "a.test=b.test=c.test",
+    "a.test:80=b.test",
+    "a_b.test=b.test",
+    "a.test=é.test",
+  )
+  with_files(() => {
+    outcome = run_command("a.html b.html out --moved {value}")
+    expect outcome.exit_code == 2 and outcome.stderr.contains("--moved")
+
+    // The folder's name is still free.
+    app = start_and_decide()
+    app.type_text("y")
+    expect app.wait_for_exit(5s) == 0 and has_results()
+  })
+}
+
+test "--help explains --moved" with scenarios {
+  with_files(() => {
+    expect run_command("--help").stdout.contains("--moved OLD=NEW")
+  })
+}

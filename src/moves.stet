@@ -1,7 +1,12 @@
 // Sites that have changed their names, and the addresses that their links get.
 
-// Both are host names, as the user typed them.
-pub data Move { from: Text, to: Text }
+pub type Host = Text
+  where not it.is_empty()
+      and it.bytes.all(byte => byte.is_letter() or byte.is_digit() or byte is '-' | '.'),
+    "a host name must be one or more ASCII letters, digits, hyphens and dots"
+
+// Both are spelled as the user typed them.
+pub data Move { from: Host, to: Host }
 
 // The address that a link has in the new collection.
 pub fn apply(address: Str, moves: [Move]) -> Text {
