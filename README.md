@@ -33,6 +33,14 @@ never changed, and an unfinished merge isn't saved.
 The tracking parameters are `utm_source`, `gclid`, `fbclid` and the like, and the help lists them
 all. `--tracking NAME` adds one, and `--not-tracking NAME` takes one off.
 
+If a site has changed its name, `--moved old.test=new.test` gives its http and https links the new
+host in the collection. Give the option once for each site. The whole host has to match, in any
+case, so `www.old.test` needs an option of its own. Nothing else about a link changes, and it moves
+once at most, by the host that it has in your file. Links that have the same address after the move
+are duplicates, so the collection still has each address once. The screens show addresses as they
+are in your files. So does "Address" in the record, while "Kept as" is as in the new collection. The
+record also lists the moves.
+
 ## Limits
 - A file is refused if stray markup or a missing quote would hide an entry, which is a `<DT>` and
   then an `<A>` or an `<H3>`. But a bookmarklet's code can look like one, so that's allowed within a

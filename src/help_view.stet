@@ -47,6 +47,11 @@ pub fn show(edit app: App) {
         ui.text(
           "\nAddresses are the same if they differ only in trailing slashes and in these parameters: {app.merge.trees.tracking.join(", ")}"
         )
+        if not app.merge.trees.moved.is_empty() {
+          ui.text(
+            "They're compared and written with the hosts that --moved gives them, but shown as they are in your files."
+          )
+        }
       })
 
       if ui.is_pressed(:escape) or ui.is_pressed(:char('?')) or ui.is_pressed(:char('q')) {
