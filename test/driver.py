@@ -57,13 +57,13 @@ class Screen:
                                  for column in range(1, COLUMNS + 1)) for row in range(1, ROWS + 1))
 
 
-def start():
+def start(*options):
     """Returns the program, started on left.html and right.html, and a function to type into it."""
     screen = Screen()
     terminal, child_end = pty.openpty()
     fcntl.ioctl(terminal, termios.TIOCSWINSZ, struct.pack("HHHH", ROWS, COLUMNS, 0, 0))
     program = subprocess.Popen(
-        [os.environ["PROGRAM"], "left.html", "right.html", "out"],
+        [os.environ["PROGRAM"], "left.html", "right.html", "out", *options],
         stdin=child_end, stdout=child_end, stderr=child_end, env={**os.environ, "TERM": "xterm"})
 
     def press(keys, pattern):
