@@ -39,7 +39,7 @@ case, so `www.old.test` needs an option of its own. Nothing else about a link ch
 once at most, by the host that it has in your file. Links that have the same address after the move
 are duplicates, so the collection still has each address once. The screens show addresses as they
 are in your files. So does "Address" in the record, while "Kept as" is as in the new collection. The
-record also lists the moves.
+record also lists the moves. An address with a `\` before its path isn't moved.
 
 ## Limits
 - A file is refused if stray markup or a missing quote would hide an entry, which is a `<DT>` and
@@ -59,6 +59,11 @@ return, so they don't rule out a crash.
 - **Addresses.** Two web or file addresses count as the same exactly when they differ only in
   trailing slashes, empty parameters, and listed ones that have no `;`. Any other addresses have to
   be identical. Links are duplicates exactly when their addresses count as the same and aren't blank.
+  Here and below, a link's address is the one that it has after any move.
+- **Moves.** An http or https address whose host you named gets that host's new name, once, and
+  nothing else in it changes, including its parameters. Any other address stays as it is, and so
+  does one with a `\` before its path. Reading the option, the record's lines for moves and "Kept
+  as", and that the screens show the original addresses are only tested.
 - **Pairs.** Two folders are proposed exactly when each is a strictly better match for the other than
   any rival, and has more than half of its addresses in the other. That includes the counting.
   The folders that Overlaps may mark are exactly those that are each other's best match in that way
@@ -99,10 +104,12 @@ return, so they don't rule out a crash.
 - **The rest of Overlaps:** which folders are twins, the order of the rows, that there are no others,
   the count of disputes with three or more homes, and which of a folder's copies is kept. The slow
   model checks those too. Generated keys check that the rows on the screen are current.
-- That undo restores the earlier choices, and that a duplicate's tags and other attributes survive.
+- That undo restores the earlier choices, and that tags and other attributes survive a merge with a
+  duplicate, or a move.
 - **The screens,** including the count of spared links, and turning keys into decisions. A script
   also merges 100,000 links through the built program, and every original link has to be in exactly
-  one of the files. Another uses Overlaps on 200,000 links in 4,000 folders.
+  one of the files. Another uses Overlaps on 200,000 links in 4,000 folders, and a third moves 500
+  sites in 200,000 links.
 - That the two files appear together or not at all, on a simulated disk that fails.
 
 ## What's checked at run time

@@ -93,3 +93,10 @@ spec fn is_host(address: [u8], start: Int, end: Int) -> Bool {
       and (end == stop or address[end] == ':')
   }
 }
+
+// Addresses are compared after they move, so a move mustn't hide a difference in parameters.
+pub proof fn parameters_stay(address: Str, moves: [Move]) {
+  claim query_of(apply(address, moves)) == query_of(address)
+}
+
+spec fn query_of(address: [u8]) -> [u8] { address.cut('#').0.cut('?').1 else [] }
