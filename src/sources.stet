@@ -145,7 +145,15 @@ fn add_tree(edit nodes: List<Node>, title: Str, take entries: List<Entry>) {
 }
 
 // The address that a link has in the new collection. A folder has none.
-pub fn Node.new_address(self, moved: [Move]) -> Text? { moves.apply(try @entry.address, moved) }
+pub fn Node.new_address(self, moved: [Move]) -> Text? {
+  claim if @entry.address is some(original) {
+    result == some(moves.apply(original, moved))
+  } else {
+    result is none
+  }
+
+  moves.apply(try @entry.address, moved)
+}
 
 // It goes by the new address, or else a move could put one address in the collection twice. Links
 // whose addresses are blank have only their titles, so they're never duplicates.
