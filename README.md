@@ -52,51 +52,50 @@ record also lists the moves. An address with a `\` before its path isn't moved.
 - Folders that are nested a thousand deep are slow.
 
 ## What's proved
-The proofs start from the entries that the reader hands over, and from a list of decisions. They end
-at the entries that are handed to the HTML writer, and at the record's text. They cover calls that
-return, so they don't rule out a crash.
+These rules are proved for the links and folders as the program has read them, so they don't help if
+it misreads a file. Reading and writing HTML, reading the options, what each key asks for and what
+the screens show are only tested. The proofs don't rule out a crash.
 
-- **Addresses.** Two web or file addresses count as the same exactly when they differ only in
-  trailing slashes, empty parameters, and listed ones that have no `;`. Any other addresses have to
-  be identical. Links are duplicates exactly when their addresses count as the same and aren't blank.
-  Here and below, a link's address is the one that it has after any move.
+- **Addresses.** Two http, https, ftp or file addresses count as the same exactly when they differ
+  only in trailing slashes, empty parameters, and tracking parameters that have no `;`. Any other
+  addresses have to be identical. Links are duplicates exactly when their addresses count as the same
+  and aren't blank. Here and below, a link's address is the one that it has after any `--moved`.
 - **Moves.** An http or https address whose host you named gets that host's new name, once, and
-  nothing else in it changes, including its parameters. Any other address stays as it is, and so
-  does one with a `\` before its path. Reading the option, the record's lines for moves and "Kept
-  as", and that the screens show the original addresses are only tested.
-- **Pairs.** Two folders are proposed exactly when each is a strictly better match for the other than
-  any rival, and has more than half of its addresses in the other. That includes the counting.
-  The folders that Overlaps may mark are exactly those that are each other's best match in that way
-  and share at least two addresses. That a row is marked just for those, while they're unpaired, is
-  only tested.
-- **Decisions.** A step discards a link, picks a copy or joins two folders only if one of its
-  decisions says so, and a step that's refused changes nothing. After any step or undo, the combined
-  tree, the disputes and the tally are those of the current choices.
-- **Discarding.** A decision to discard a folder leaves as it is each link or subfolder below it
-  that's placed, or paired with a placed one, with all that it holds, and discards every other link
-  there. A link that you placed stays placed until it's put back, and until then no decision about
-  anything else discards it. That a step makes its decisions just so, in turn, is only tested.
-- **Disputes.** A link gives up its folder only for a copy that you picked. Every disputed link is on
-  the list of open disputes, and a pick ends its dispute with that copy kept. Otherwise the first of
-  the copies in one folder is kept.
+  nothing else in it changes. Any other address stays as it is, and so does one with a `\` before its
+  path.
+- **Pairs.** Two folders are proposed exactly when each is the other's best match, with no tie, and
+  has more than half of its addresses in the other. A match goes by the share of their addresses that
+  are in both. Folders qualify for Overlaps' "best match" exactly when each is the other's best match
+  and they share at least two addresses. Putting that mark on a row is only tested.
+- **Decisions.** A step discards a link, picks a copy or joins two folders only if you asked for
+  that, and a step that's refused changes nothing. After any step or undo, the combined tree, the
+  disputes and the tally are up to date.
+- **Discarding.** Discarding a folder spares each link or subfolder in it that you placed with `i`,
+  or that's paired with one that you placed, with all that it holds. It discards every other link
+  there. A link counts as placed until you put it back, and until then it's discarded only if you
+  discard that link itself. These rules are proved for one decision at a time. That a step makes
+  each of its decisions in turn is only tested.
+- **Disputes.** A link is merged into a copy in another folder only if you picked that copy. Every
+  disputed link is on the list of open disputes, and a pick ends its dispute with that copy kept. Of
+  copies that share a folder, the first is kept unless you picked another.
 - **Overlaps.** Each open dispute that has exactly two homes has a row, and a row counts each dispute
-  between its two folders once, and no other. Giving a row to one of them ends each of those disputes
-  with a copy kept there, and no other link changes its fate or its folder.
-- **The collection.** There are no results while a link is waiting or disputed. Once there are, the
+  between its two folders once, and no other. Choosing one of the two as their home ends each of
+  those disputes with a copy kept there, and no other link changes its fate or its folder.
+- **The collection.** There's nothing to write while a link is waiting or disputed. After that, the
   collection has the address of each link that you didn't discard, or one that counts as the same,
   and has no address twice, apart from blank ones. Each kept link is there once, directly inside its
-  home folder, with its own title and address and the notes of all that were merged into it, as
-  whole lines. A pair of folders has the notes of both.
-- **The record.** It has a description of each link that isn't kept. What a description says,
-  including the address, which heading it comes under, and that two identical ones are both there,
-  are only tested.
+  home folder, with its own title and address and the notes of all that were merged into it. A pair
+  of folders that's in the collection has the notes of both.
+- **The record.** It describes each link that isn't kept. What the record says is only tested: the
+  addresses, "Kept as", the list of moves, which heading a link comes under, and that two identical
+  links are both listed.
 
 ## What's only tested
 - **Reading and writing HTML.** What's written has to read back the same. The reader is also given
   samples in the style of Firefox and Safari, and generated addresses in which any `&` may be bare.
   A file that's cut short, has stray markup or lacks a quote has to give every entry or be refused,
-  within the limit above. No browser has been tried on the output, and the samples are written by
-  hand.
+  within the limit above. That doesn't check that such a file's addresses, titles, notes and folders
+  are read correctly. No browser has been tried on the output, and the samples are written by hand.
 - **The rest of what decisions do:** that a valid step is accepted, which links a carry takes along,
   where a moved branch stays after later steps, how long a folder counts as placed, the names of
   folders and which are left out. After random decisions, both files are compared with a slow model,
