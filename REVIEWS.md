@@ -74,3 +74,73 @@ I saw each of these. The first five are gaps that README.md or NOTES.md names.
   `POST_DATA` is in neither file.
 - **`?utm_source=x?id=1` is merged with `?utm_source=x?id=2`.** A `;` in a tracking parameter makes
   it count, but a second `?` doesn't. The record lists it.
+
+## 2027-01-07, again, at 475a88f
+The review above looked mostly at reading files, so this one looked at decisions that meet. I read
+the code and ran the built program on a pseudo-terminal. I tried:
+- Pairs with `i`, `b`, `x`, `k` and `s`, from each side, and a pair made by hand that overrules a
+  proposal.
+- The focus after each dialog, in both layouts. Keys typed after `y`, a paste, and terminal commands
+  in titles and addresses.
+- Signals, Ctrl-Z, a closed terminal and no terminal. A write that fails part way and is tried again.
+- Odd names for the files and the output folder, with `..` and links, and odd `--tracking` values.
+- Undo after 2,000 steps in 40,000 links, 50,000 discarded copies of one address, 8,000 notes merged
+  into one, and folders 1,000 deep. The slowest step took 5 s.
+
+I found two bugs, both with well-formed files. I didn't try the earlier review's two again, since the
+code hasn't changed.
+
+### Bugs
+**1. A folder that was placed with `i` is discarded by `x` on its parent, after `b` on its partner.**
+
+    Left:   <DL><DT><H3>Keep</H3><DL></DL><DT><H3>Papers</H3><DL></DL></DL>
+    Right:  <DL><DT><H3>Old</H3><DL><DT><H3>Cite</H3><DL>
+            <DT><A HREF="https://a.test/1">One</A></DL></DL></DL>
+
+Carry Keep, pair Papers with Cite, and place Cite in Keep with `i`. Then press `b` on Papers, and `x`
+on Old. The keys are:
+
+    Down c Down Tab Down Right Down p Tab Down Shift-Tab i Shift-Tab b Tab Up x
+
+One should be spared, since Cite was placed and never put back. NOTES.md says that "something counts
+as placed until it's put back", and of a pair, that "putting back the one that wasn't moved ends it
+for neither". One is spared if the sides are exchanged, with `i` on Papers and `b` on Cite.
+
+The program says "0 kept, 0 merged, 1 discarded", with no notice, and `wy` writes a collection
+without One. The record does list it. The same happens with `b` on the top of Left, and if both
+folders were placed in Keep, each by its own `i`, before they were paired.
+
+**2. `s` on a proposal that wasn't accepted renames another pair, and nothing shows it.**
+
+    Left:   <DL><DT><H3>Thesis</H3><DL><DT><A HREF="https://a.test/1">One</A></DL></DL>
+    Right:  <DL><DT><H3>To cite</H3><DL><DT><A HREF="https://a.test/1">One</A></DL>
+            <DT><H3>Misc</H3><DL><DT><A HREF="https://a.test/2">Two</A></DL></DL>
+
+Pair Thesis with Misc by hand, and go back to Pairings, with `2 Down Tab Down Down p 1`. Its one row
+is "[ ] Thesis, To cite". Press `s`, and finish with `2a3lwy`.
+
+`s` should be refused, as it is on that row without the other pair. It swaps the name of the pair
+that's selected, and these two aren't one. Misc isn't even on the screen.
+
+The screen stays exactly as it was, with no notice. The collection has One and Two in a folder named
+Misc, where without the `s` it's Thesis. The name Thesis is in neither file.
+
+### For the owner to decide
+I saw each of these. The first three follow from rules in NOTES.md or README.md.
+- **`k` to choose a title can later choose a home.** Pair A with B, carry all, press `k` on B's copy
+  of a shared link, and withdraw the pair. The other shared links are disputed, but that one leaves
+  A without a question. Disputes shows it as settled.
+- **A discarded folder can give its name and place to links that are kept.** Pair Left's Old / Junk
+  with Right's Cite, press `x` on Old, and carry the rest. Cite's links are written in Old / Junk.
+- **A hangup or SIGTERM loses every decision,** since an unfinished merge isn't saved.
+- **A misspelled `--not-tracking` is accepted without a word.** With `--not-tracking utm_sorce`,
+  `?utm_source=1` and `?utm_source=2` are still merged. The record lists it.
+- **A folder that's paired with a browser's toolbar is marked as the toolbar.** Accept Left's Thesis /
+  Papers with Right's Bookmarks bar, and Papers is written with `PERSONAL_TOOLBAR_FOLDER="true"`, as
+  is Left's own bar. I had no browser in which to see what an import makes of that.
+- **Pairing can change where `i` puts things.** Select Right's B in Combined, and pair it with an
+  earlier folder. The selection goes to the folder after B, not to the pair, and so does the next `i`.
+- **Some text is misplaced or changed, with no record.** A `<DD>` after an `<HR>` becomes the note of
+  the link before it, and one after the `<H1>` is dropped. An emoji written as `&#55357;&#56832;`
+  becomes two replacement characters.
+- **Any web page that has a `<dl>` opens as a collection,** with links such as `/home`.
