@@ -175,6 +175,20 @@ test "a file is refused if stray markup would hide a link" {
   expect read(file) fails :stray_markup(2)
 }
 
+// The line that the message gives. It's none if the file is read, or the message has no line.
+fn line_of_refusal(file: Str) -> Int? {
+  _ = read(file) catch problem {
+    message = problem.message().unquoted()
+    return (try message.cut_text(" line ").1).cut(' ').0.to_int()
+  }
+
+  none
+}
+
+test "a refusal gives the right line if lines end in CR alone" {
+  expect line_of_refusal("<DL>\r<DT><A HREF=a>A</A>\r<!-- <DT><A HREF=b>B</A> -->\r</DL>") == 3
+}
+
 test "a file on one line is refused if a missing quote would hide a link" {
   first = each(
     `HREF="https://a.test/`,
