@@ -189,6 +189,12 @@ test "a refusal gives the right line if lines end in CR alone" {
   expect line_of_refusal("<DL>\r<DT><A HREF=a>A</A>\r<!-- <DT><A HREF=b>B</A> -->\r</DL>") == 3
 }
 
+test "LF, CRLF and CR each count as one line end, however they're mixed" (drawn: List<u8>) {
+  line_ends = ["\n", "\r\n", "\r "]  // The space keeps a CR apart from the next LF.
+  gap = drawn.map(choice => line_ends[choice % line_ends.size]).join("")
+  expect line_of_refusal("<DL>{gap}<!-- <DT><A HREF=b>B</A> -->{gap}</DL>") == drawn.size + 1
+}
+
 test "a file on one line is refused if a missing quote would hide a link" {
   first = each(
     `HREF="https://a.test/`,
