@@ -65,7 +65,7 @@ pub fn read(file: [u8]) -> List<Entry> {
     start = tokens.position
     token = tokens.next() else break
     markup = source[start..tokens.position]
-    if hides_an_entry(token, markup) { fail stray_markup_after(source[..start]) }
+    if hides_an_entry(token, markup) { fail Problem.stray_markup(line_after(source[..start])) }
     match token {
       :start(tag) => reader.open(tag, markup)
       :end(name) => reader.close(name)
@@ -80,7 +80,7 @@ pub fn read(file: [u8]) -> List<Entry> {
   // The tokenizer drops a tag that never ends, with the rest of the file.
   dropped = source[start..]
   if begins_an_entry(dropped) or count_entries(dropped) > 0 {
-    fail stray_markup_after(source[..start])
+    fail Problem.stray_markup(line_after(source[..start]))
   }
 
   // A note has no end tag, so it has run on into the next line's indentation.
@@ -88,7 +88,8 @@ pub fn read(file: [u8]) -> List<Entry> {
   reader.entries
 }
 
-fn stray_markup_after(text: Str) -> Problem { :stray_markup(text.count("\n") + 1) }
+// LF, CRLF and CR each end one line.
+fn line_after(text: Str) -> Int { 1 + text.count("\n") + text.count("\r") - text.count("\r\n") }
 
 // An unescaped `<script>` or `<!--`, or a quote that isn't closed, makes one token of the entries
 // that follow it.
