@@ -210,6 +210,20 @@ test "a file is refused if a missing quote would hide the links after its last l
   expect read("<DL><DT><A HREF=a>A</A></DL>\n<DT><A HREF=\"b>B</A>{rest}") fails :stray_markup(2)
 }
 
+test "a file is refused if a tag has a stray quote, or lacks one" {
+  entry = each(
+    `<A HREF="https://a.test/s?q="reef"&page=1">Reef</A>`,
+    `<A HREF="https://a.test/1>The "best" reef</A>`,
+    `<A HREF="https://a.test/1>A 12" reef</A>`,
+    `<A HREF=https://a.test/1">One</A>`,
+    `<A HREF="javascript:x()>B</A><DT><A HREF="https://a.test/">Lost</A>`,
+    `<A HREF="https://a.test/1>One</A>`,
+    `<H3 ADD_DATE="1>The "best" reefs</H3><DL></DL>`,
+  )
+  expect line_of_refusal("<DL><DT>{entry}</DL>") == 1
+  expect line_of_refusal("<DL>\n<DT>\n{entry}\n</DL>") == 3
+}
+
 test "a bookmarklet's code may look like an entry, even in a file on one line" {
   code = "javascript:w('<DT><A HREF=x>t</A>')"
   entries = read("<DL><DT><A HREF=\"{code}\">A</A><DT><A HREF=\"https://b.test/\">B</A></DL>")
