@@ -273,7 +273,7 @@ test "no entry is missing from a file that's accepted" (drawn: List<(u8, u8)>, i
     == List.filled_by(drawn.size, number => "{number}")
 }
 
-test "whichever quote is missing, and wherever the lines end, no entry is lost" (
+test "whichever quote is missing, and wherever the lines end, its line is given" (
   drawn: [(u8, u8); 5],
   last_in_list: u8,
 ) {
@@ -296,12 +296,63 @@ test "whichever quote is missing, and wherever the lines end, no entry is lost" 
   for at, byte in file.bytes {
     if byte != '"' { continue }
     (before, after) = (file[..at], file[at + 1..])
-
-    // This is the limit that README.md gives: the next entry then reads as part of the code.
-    if before.ends_with("code()") and after.starts_with(">A</A><") { continue }
-    entries = read(before + after) catch _ { continue }
-    expect entries.map(entry => entry.attributes[0].1) == ["0", "1", "2", "3", "4"]
+    expect line_of_refusal(before + after) == before.replace("\r\n", "\n").split_in(breaks).size
   }
+}
+
+const breaks = ascii_set("\r\n")
+
+test "an address with any quotes in it is read whole, or else refused" (drawn: List<u8>) {
+  pieces = ["\"", "'", "x", "=", "&", "/", "<", "é"]
+  address = "https://a.test/?" + drawn.map(piece => pieces[piece % pieces.size]).join("")
+  quote = each("\"", "'", "")
+  file = "<DL>\n<DT><A HREF={quote}{address}{quote}>The \"best\" reef</A>\n</DL>"
+  if address.contains(quote) and quote != ""
+      or quote == "" and (address.has('"') or address.has('\'')) {
+    expect line_of_refusal(file) == 2
+  } else {
+    expect read(file) == [Entry { depth: 0, title: `The "best" reef`, address }]
+  }
+}
+
+test "a tag is read exactly if it has only attributes" (drawn: List<(u8, u8)>, flaw_at: u8) {
+  spaces = [" ", "\t", "\n", "\r\n", "\x0c", "  "]
+  forms = [
+    ("", ""),
+    ("=1", "1"),
+    ("=a=/b?", "a=/b?"),
+    (`=""`, ""),
+    (`="it's > x"`, "it's > x"),
+    (`='a "b"'`, `a "b"`),
+  ]
+  var written = List<Text>(), attributes = List<(Text, Text)>()
+  for number, (space, choice) in drawn {
+    (form, value) = forms[choice % forms.size]
+    written.push("{spaces[space % spaces.size]}Né_-.:{number}{form}")
+    attributes.push(("né_-.:{number}", value))
+  }
+
+  name = each("A", "H3")
+  expect read("<DL><DT><{name}{written.join("")}>T</DL>")[0].attributes == attributes
+
+  flaw = each(
+    ` a"`,
+    ` a'=1`,
+    ` a&b=1`,
+    ` a<`,
+    ` /`,
+    ` =1`,
+    ` "1"`,
+    ` a=1"`,
+    ` a=it's`,
+    ` a="1"b=2`,
+    ` a='1'"`,
+    ` a="1"/`,
+    ` a = "1"`,
+    ` a= b="1"`,
+  )
+  written.insert(flaw_at % (drawn.size + 1), flaw)
+  expect line_of_refusal("<DL>\n<DT><{name}{written.join("")}>T</DL>") == 2
 }
 
 test "a link's tag may hold what looks like an entry only as code, on its own line" {
