@@ -1,5 +1,6 @@
 // The HTML bookmark file that browsers export and import, known as the Netscape format.
 import html
+import ./tags
 
 // A link or a folder. A collection is a list of these in reading order, so a folder holds the
 // deeper entries that follow it.
@@ -25,7 +26,12 @@ pub fn Entry.label(self) -> Str {
   }
 }
 
-pub type Problem = not_utf8 | not_bookmarks | cut_short | stray_markup(line: Int)
+pub type Problem =
+  | not_utf8
+  | not_bookmarks
+  | cut_short
+  | stray_markup(line: Int)
+  | damaged_tag(line: Int)
 
 pub fn Problem.message(self) -> LogLine {
   match self {
@@ -33,6 +39,8 @@ pub fn Problem.message(self) -> LogLine {
     :not_bookmarks => "it isn't a bookmark file in HTML, as a browser exports"
     :cut_short => "it ends in the middle of a list, so links may be missing"
     :stray_markup(line) => "a stray tag, comment or quote on line {line} hides the links after it"
+    :damaged_tag(line) =>
+      "a tag on line {line} has a stray or missing quote, or something that isn't an attribute"
   }
 }
 
@@ -60,12 +68,20 @@ fn Reader.is_at_end(self) -> Bool {
 // Fails with a Problem. A damaged file is refused, since reading a part of it would lose links.
 pub fn read(file: [u8]) -> List<Entry> {
   source = file.utf8() else fail Problem.not_utf8
+  if not tags.has_tag(source, ["dl"]) { fail Problem.not_bookmarks }
   var reader = Reader {}, tokens = html.tokenizer(source), start = 0
   loop {
     start = tokens.position
+
+    // The tokenizer passes over these without a token.
+    while source[start..].starts_with("</>") { start += 3 }
     token = tokens.next() else break
     markup = source[start..tokens.position]
     if hides_an_entry(token, markup) { fail Problem.stray_markup(line_after(source[..start])) }
+    if token is :start(tag) and tag.name is "a" | "h3" and not tags.has_only_attributes(markup) {
+      fail Problem.damaged_tag(line_after(source[..start]))
+    }
+
     match token {
       :start(tag) => reader.open(tag, markup)
       :end(name) => reader.close(name)
@@ -75,13 +91,16 @@ pub fn read(file: [u8]) -> List<Entry> {
   }
 
   if not reader.has_seen_list { fail Problem.not_bookmarks }
-  if not reader.is_at_end() { fail Problem.cut_short }
 
-  // The tokenizer drops a tag that never ends, with the rest of the file.
+  // The tokenizer drops a tag that never ends, with the rest of the file. If that has a `>`, the
+  // file wasn't just cut there.
   dropped = source[start..]
-  if begins_an_entry(dropped) or count_entries(dropped) > 0 {
+  drops_an_entry = begins_an_entry(dropped) or count_entries(dropped) > 0
+  if drops_an_entry and (dropped.has('>') or reader.is_at_end()) {
     fail Problem.stray_markup(line_after(source[..start]))
   }
+
+  if not reader.is_at_end() { fail Problem.cut_short }
 
   // A note has no end tag, so it has run on into the next line's indentation.
   for edit entry in reader.entries { entry.note = entry.note.trim() }
