@@ -224,6 +224,21 @@ test "a file is refused if a tag has a stray quote, or lacks one" {
   expect line_of_refusal("<DL>\n<DT>\n{entry}\n</DL>") == 3
 }
 
+test "a file is refused if a link has no <DT>" {
+  expect line_of_refusal(`<DL><A HREF="1">a <!-- b</A><A HREF="2">c --> d</A></DL>`) == 1
+  expect line_of_refusal(`<DL><DT><A HREF="https://a.test/1">The <a> element</A></DL>`) == 1
+
+  file = """
+    <DL>
+    <A HREF="https://a.test/{each("", "\"")}>A</A>
+    <A HREF="https://b.test/">B</A>
+    <A HREF="https://c.test/">C</A>
+    </DL>
+    """
+
+  expect line_of_refusal(file) == 2
+}
+
 test "a bookmarklet's code may look like an entry, even in a file on one line" {
   code = "javascript:w('<DT><A HREF=x>t</A>')"
   entries = read("<DL><DT><A HREF=\"{code}\">A</A><DT><A HREF=\"https://b.test/\">B</A></DL>")
