@@ -239,6 +239,35 @@ test "a file is refused if a link has no <DT>" {
   expect line_of_refusal(file) == 2
 }
 
+test "a link or a folder is read exactly if only white space parts it from a <DT>" (
+  drawn: List<u8>,
+) {
+  pieces = [
+    "<DT>",
+    "<dt class=x>",
+    " ",
+    "\t",
+    "\n",
+    "x",
+    "&#32;",
+    "<p>",
+    "<b>",
+    "</>",
+    "</DT>",
+    "<DD>",
+    "<!-- -->",
+    "<DT><A HREF=b>B</A>",
+    "<DL></DL>",
+  ]
+  lead = drawn.map(choice => pieces[choice % pieces.size]).join("")
+  file = "<DL>{lead}{each("<A HREF=a>Last</A>", "<h3>Last</h3>")}</DL>"
+  if pieces[..2].any(tag => lead.trim_end().ends_with(tag)) {
+    expect read(file).last()?.title == "Last"
+  } else {
+    expect line_of_refusal(file) == 1 + lead.count("\n")
+  }
+}
+
 test "a bookmarklet's code may look like an entry, even in a file on one line" {
   code = "javascript:w('<DT><A HREF=x>t</A>')"
   entries = read("<DL><DT><A HREF=\"{code}\">A</A><DT><A HREF=\"https://b.test/\">B</A></DL>")
