@@ -32,6 +32,7 @@ pub type Problem =
   | cut_short
   | stray_markup(line: Int)
   | damaged_tag(line: Int)
+  | lacks_dt(line: Int)
 
 pub fn Problem.message(self) -> LogLine {
   match self {
@@ -41,6 +42,7 @@ pub fn Problem.message(self) -> LogLine {
     :stray_markup(line) => "a stray tag, comment or quote on line {line} hides the links after it"
     :damaged_tag(line) =>
       "a tag on line {line} has a stray or missing quote, or something that isn't an attribute"
+    :lacks_dt(line) => "a link or a folder on line {line} doesn't follow a <DT>"
   }
 }
 
@@ -70,6 +72,7 @@ pub fn read(file: [u8]) -> List<Entry> {
   source = file.utf8() else fail Problem.not_utf8
   if not tags.has_tag(source, ["dl"]) { fail Problem.not_bookmarks }
   var reader = Reader {}, tokens = html.tokenizer(source), start = 0
+  var end_of_dt: Int? = none
   loop {
     start = tokens.position
 
@@ -78,8 +81,9 @@ pub fn read(file: [u8]) -> List<Entry> {
     token = tokens.next() else break
     markup = source[start..tokens.position]
     if hides_an_entry(token, markup) { fail Problem.stray_markup(line_after(source[..start])) }
-    if token is :start(tag) and tag.name is "a" | "h3" and not tags.has_only_attributes(markup) {
-      fail Problem.damaged_tag(line_after(source[..start]))
+    if token is :start(tag) {
+      if tag.name == "dt" { end_of_dt = tokens.position }
+      if tag.name is "a" | "h3" { check_entry_tag(markup, source[..start], end_of_dt) }
     }
 
     match token {
@@ -109,6 +113,12 @@ pub fn read(file: [u8]) -> List<Entry> {
 
 // LF, CRLF and CR each end one line.
 fn line_after(text: Str) -> Int { 1 + text.count("\n") + text.count("\r") - text.count("\r\n") }
+
+// Without its <DT>, a bookmark can't be told from a link in a note.
+fn check_entry_tag(markup: Str, before: Str, end_of_dt: Int?) {
+  if end_of_dt != before.trim_end().size { fail Problem.lacks_dt(line_after(before)) }
+  if not tags.has_only_attributes(markup) { fail Problem.damaged_tag(line_after(before)) }
+}
 
 // An unescaped `<script>` or `<!--`, or a quote that isn't closed, makes one token of the entries
 // that follow it.

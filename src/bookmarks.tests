@@ -86,7 +86,7 @@ test "an escape that has its semicolon is decoded, even beside a bare &" {
 }
 
 test "a character's name is decoded everywhere but in an address" {
-  expect read(`<DL><A HREF="&eacute;" TAGS="&eacute;">&eacute;</A></DL>`)
+  expect read(`<DL><DT><A HREF="&eacute;" TAGS="&eacute;">&eacute;</A></DL>`)
     == [Entry { depth: 0, title: "é", address: "&eacute;", attributes: [("tags", "é")] }]
 }
 
@@ -96,14 +96,14 @@ test "an address keeps what only looks like a character's name" {
 }
 
 test "a bare & stays in any attribute, however it's quoted" {
-  expect read("\u{feff}<DL>é<A HREF=?a&reg TAGS='é&copy'>&copy 2020</A></DL>")
+  expect read("\u{feff}<DL>é<DT><A HREF=?a&reg TAGS='é&copy'>&copy 2020</A></DL>")
     == [Entry { depth: 0, title: "© 2020", address: "?a&reg", attributes: [("tags", "é&copy")] }]
 }
 
 test "a bare & stays whatever markup comes before its tag" {
   before =
     each("</>", "<svg><![CDATA[]]>", "<!-- &reg -->", "<title a=&reg></title>", "<p&reg>", "<")
-  expect read("<DL>{before}<A HREF=?a&reg>x</A></DL>").map(entry => entry.address) == ["?a&reg"]
+  expect read("<DL>{before}<DT><A HREF=?a&reg>x</A></DL>").map(entry => entry.address) == ["?a&reg"]
 }
 
 test "an address is read the same whichever of its & are escaped" (drawn: List<(u8, u8, Bool)>) {
@@ -281,7 +281,7 @@ test "markup that hides no link is let through" {
     <!-- This file is <b>generated</b>. -->
     <DL>
     <DT><A HREF="{code}">Export</A>
-    <DD>For x<y
+    <DD>For x < y
     <DT><A HREF="b">&lt;DT&gt;&lt;A&gt;</A>
     </DL>
     """
@@ -430,7 +430,7 @@ test "a link's tag may hold what looks like an entry only as code, on its own li
 }
 
 test "no entry is more than one level below a folder" (pieces: List<u8>) {
-  tags = ["<DL>", "</DL>", "<DT>", "<H3>", "</H3>", "<A HREF=a>", "</A>", "<DD>", "x"]
+  tags = ["<DL>", "</DL>", "<DT>", "<DT><H3>", "</H3>", "<DT><A HREF=a>", "</A>", "<DD>", "x"]
   file =
     pieces.map(piece => tags[piece % tags.size]).join("") + "<DL>" + "</DL>".repeat(pieces.size + 1)
   var deepest = 0
@@ -479,7 +479,7 @@ test "what's written reads back" (drawn: List<(u8, Text, Text?, Text, Text)>) {
 }
 
 test "a NUL doesn't get past the reader" {
-  expect read("<DL><A HREF=\"a\x00\">b\x00&#0;</A></DL>")
+  expect read("<DL><DT><A HREF=\"a\x00\">b\x00&#0;</A></DL>")
     == [Entry { depth: 0, title: "b\u{fffd}", address: "a\u{fffd}" }]
 }
 
