@@ -399,6 +399,71 @@ test "a tag is read exactly if it has only attributes" (drawn: List<(u8, u8)>, f
   expect line_of_refusal("<DL>\n<DT><{name}{written.join("")}>T</DL>") == 2
 }
 
+test "what only looks like a tag stays in a title or a note" {
+  file = """
+    <DL>
+    <DT><H3 FOLDED>F</H3>
+    <DL><p>
+    <DT><A HREF='https://a.test/s?q="reef"' ADD_DATE=1>The "best" reef</A>
+    <DT><A HREF="https://a.test/it's">Why vector<bool> is odd</A>
+    <DD>if n<k and p>0.5<BR>n < k</DD>
+    </DL><p>
+    </DL>
+    """
+
+  entries = [
+    Entry { depth: 0, title: "F", attributes: [("folded", "")] },
+    Entry {
+      depth: 1,
+      title: `The "best" reef`,
+      address: `https://a.test/s?q="reef"`,
+      attributes: [("add_date", "1")],
+    },
+    Entry {
+      depth: 1,
+      title: "Why vector<bool> is odd",
+      address: "https://a.test/it's",
+      note: "if n<k and p>0.5\nn < k",
+    },
+  ]
+
+  expect read(file) == entries and read(write(entries)) == entries
+}
+
+fn thesis_with_note(note: Str) -> Text {
+  """
+    <DL>
+    <DT><H3>Thesis</H3>
+    <DL>
+    <DT><H3>Proofs</H3>
+    <DD>{note}
+    <DL><DT><A HREF="https://a.test/1">One</A></DL>
+    <DT><A HREF="https://a.test/2">Two</A>
+    </DL>
+    </DL>
+    """
+}
+
+test "a file is refused if a note would swallow its folder's list" {
+  note = each(
+    "for n<k",
+    "for n<p",
+    "for n<k'='",
+    "<!-- later",
+    `See <a href="https://b.test/">the erratum</a> before citing`,
+  )
+  line_end = each("\n", "\r\n", "\r")
+  expect line_of_refusal(thesis_with_note(note).replace("\n", line_end)) == 5
+  expect read(thesis_with_note("for n&lt;k").replace("\n", line_end))
+      .map(entry => (entry.title, entry.depth))
+    == [("Thesis", 0), ("Proofs", 1), ("One", 2), ("Two", 1)]
+}
+
+test "a file is refused if a stray tag between entries would swallow a list or a link" {
+  middle = each("<DT><H3>F</H3> <b\n<DL></DL>", "<DT <A HREF=a>A</A>", "<DL><p\n</DL><DL>")
+  expect line_of_refusal("<DL>\n{middle}\n</DL></DL>") == 2
+}
+
 test "a link's tag may hold what looks like an entry only as code, on its own line" {
   (scheme, is_code) = each(
     ("javascript:", true),
