@@ -464,6 +464,91 @@ test "a file is refused if a stray tag between entries would swallow a list or a
   expect line_of_refusal("<DL>\n{middle}\n</DL></DL>") == 2
 }
 
+// Each text is on its own line, from line 2 on, as a title or a note of a folder or a link.
+fn file_with_texts(texts: [Text]) -> Text {
+  """
+    <DL>
+    <DT><H3>{texts[0]}</H3>
+    <DD>{texts[1]}<DL><p>
+    <DT><A HREF="a">{texts[2]}</A>
+    <DD>{texts[3]}</DL><p>
+    <DT><A HREF="b">B</A><DD>{texts[4]}<DT><A HREF="c">C</A>
+    </DL>
+    """
+}
+
+test "a file with any < in its texts is read as if they were escaped, or else refused" (
+  drawn: [List<u8>; 5],
+) {
+  pieces = [
+    "<", "<k", ">", ">", " ", "K", "/", "=", "\"", "'", "?", "!", "<svg>", "<![CDATA[", "]]>",
+    "<script>", "</script>", "<title>", "</title>", "<plaintext>",
+  ]
+  texts = drawn.map(choices => choices.map(choice => pieces[choice % pieces.size]).join(""))
+  file = file_with_texts(texts)
+  if line_of_refusal(file) is some(line) {
+    expect texts[line - 2].has('<')
+  } else {
+    expect read(file) == read(file_with_texts(texts.map(escape)))
+  }
+}
+
+test "what looks like a tag and swallows nothing is never refused" (drawn: [List<u8>; 5]) {
+  pieces = [
+    "x",
+    " ",
+    "< ",
+    "<3",
+    "<B>",
+    "</b>",
+    "<abbr>",
+    "<pre>",
+    "<H1>",
+    "<dlx>",
+    "<br2>",
+    "<k and p>",
+    "<p and q>",
+    `<img alt="a>b &amp;">`,
+    "<T<U>>",
+    "</>",
+    "</ 3>",
+    "<?php ?>",
+    "<!DOCTYPE html>",
+    "<svg>",
+    "<![CDATA[x]]>",
+    "<script>a<b</script>",
+    "<title></title>",
+  ]
+  texts = drawn.map(choices => choices.map(choice => pieces[choice % pieces.size]).join(""))
+  expect read(file_with_texts(texts)) == read(file_with_texts(texts.map(escape)))
+}
+
+test "nothing in a title or a note may swallow one of the format's own tags" {
+  (opening, closing) = each(
+    ("<k", ">"),
+    ("<k x='", "'>"),
+    ("</k ", ">"),
+    ("<BR ", ">"),
+    ("<?", ">"),
+    ("<!--", "-->"),
+    ("<style>", "</style>"),
+  )
+  own = each("<A x>", "</a>", "</H3>", "<DT>", "<dd>", "</DL>", "<HR>", "<BR/>", "<p>", "</HTML>")
+  lead = each("<DT><A HREF=a>", "<DT><H3>F</H3><DD>")
+  expect line_of_refusal("<DL>\n{lead}x{opening}{own}{closing}\n</DL>") == 2
+}
+
+test "the format's own tags, and comments, aren't kept in a note" {
+  note = "<P ALIGN=left>a</P><!-- <b> --> &lt; b<br/>c<k\r\nd\x00></DD></DT><HR NOSHADE>e"
+  expect read("<DL><!-- <DL><p> --><DT><A>A</A><b><DD>{note}</DL>")
+    == [Entry { depth: 0, title: "A", address: "", note: "a < b\nc<k\nd>" }]
+}
+
+test "a last note may end in what looks like the start of a tag" {
+  expect read("<DL></DL><DT><A>A</A><DD>for n{each("<k", "<k x='>", "</>")}")[0].note
+    .starts_with("for n<")
+}
+
 test "a link's tag may hold what looks like an entry only as code, on its own line" {
   (scheme, is_code) = each(
     ("javascript:", true),
