@@ -33,6 +33,7 @@ pub type Problem =
   | stray_markup(line: Int)
   | damaged_tag(line: Int)
   | lacks_dt(line: Int)
+  | swallowed_tag(line: Int)
 
 pub fn Problem.message(self) -> LogLine {
   match self {
@@ -43,8 +44,15 @@ pub fn Problem.message(self) -> LogLine {
     :damaged_tag(line) =>
       "a tag on line {line} has a stray or missing quote, or something that isn't an attribute"
     :lacks_dt(line) => "a link or a folder on line {line} doesn't follow a <DT>"
+    :swallowed_tag(line) => "a stray < or a comment on line {line} would swallow a tag after it"
   }
 }
+
+// The format's own tags. In a title or a note, any other is just text.
+const own_tags: [Str] = ["a", "h3", "dl", "dt", "dd", "hr", "br", "p", "html"]
+
+// Without one of these, a link would be missing or in the wrong folder.
+const tree_tags: [Str] = ["a", "h3", "dl"]
 
 // Which part of the latest entry the text between tags belongs to.
 type Field = title | note
@@ -60,6 +68,7 @@ type Reader {
   has_seen_list: Bool = false,
   has_unlisted_entry: Bool = false,
   is_in_html: Bool = false,
+  end_of_dt: Int? = none,  // where the latest <DT> ends in the file
 }
 
 // Safari has no list around its top level, so only its </HTML> shows that nothing is missing.
@@ -72,25 +81,23 @@ pub fn read(file: [u8]) -> List<Entry> {
   source = file.utf8() else fail Problem.not_utf8
   if not tags.has_tag(source, ["dl"]) { fail Problem.not_bookmarks }
   var reader = Reader {}, tokens = html.tokenizer(source), start = 0
-  var end_of_dt: Int? = none
   loop {
     start = tokens.position
 
     // The tokenizer passes over these without a token.
-    while source[start..].starts_with("</>") { start += 3 }
-    token = tokens.next() else break
-    markup = source[start..tokens.position]
-    if hides_an_entry(token, markup) { fail Problem.stray_markup(line_after(source[..start])) }
-    if token is :start(tag) {
-      if tag.name == "dt" { end_of_dt = tokens.position }
-      if tag.name is "a" | "h3" { check_entry_tag(markup, source[..start], end_of_dt) }
+    while source[start..].starts_with("</>") {
+      reader.add_text("</>")
+      start += 3
     }
 
+    token = tokens.next() else break
+    markup = source[start..tokens.position]
+    reader.check(token, markup, source[..start])
     match token {
-      :start(tag) => reader.open(tag, markup)
-      :end(name) => reader.close(name)
-      :text(text) => reader.add_text(text)
-      :comment(_) => {}
+      :start(tag) if is_own(tag) => reader.open(tag, markup, tokens.position)
+      :end(name) if own_tags.has(name) => reader.close(name)
+      :text(_) => reader.add_text(html.unescape(as_text(markup)))
+      else => if not is_comment(token, markup) { reader.add_text(as_text(markup)) }
     }
   }
 
@@ -104,7 +111,12 @@ pub fn read(file: [u8]) -> List<Entry> {
     fail Problem.stray_markup(line_after(source[..start]))
   }
 
+  if reader.needs_a_tag_in(dropped.trim_prefix("<")) {
+    fail Problem.swallowed_tag(line_after(source[..start]))
+  }
+
   if not reader.is_at_end() { fail Problem.cut_short }
+  reader.add_text(as_text(dropped))
 
   // A note has no end tag, so it has run on into the next line's indentation.
   for edit entry in reader.entries { entry.note = entry.note.trim() }
@@ -114,10 +126,39 @@ pub fn read(file: [u8]) -> List<Entry> {
 // LF, CRLF and CR each end one line.
 fn line_after(text: Str) -> Int { 1 + text.count("\n") + text.count("\r") - text.count("\r\n") }
 
-// Without its <DT>, a bookmark can't be told from a link in a note.
-fn check_entry_tag(markup: Str, before: Str, end_of_dt: Int?) {
-  if end_of_dt != before.trim_end().size { fail Problem.lacks_dt(line_after(before)) }
-  if not tags.has_only_attributes(markup) { fail Problem.damaged_tag(line_after(before)) }
+// Fails with a Problem if the token would lose or misplace something. `before` is the file up to
+// it.
+fn Reader.check(self, token: html.Token, markup: Str, before: Str) {
+  if hides_an_entry(token, markup) { fail Problem.stray_markup(line_after(before)) }
+  if token is :start(tag) and tag.name is "a" | "h3" {
+    // Without its <DT>, a bookmark can't be told from a link in a note.
+    if @end_of_dt != before.trim_end().size { fail Problem.lacks_dt(line_after(before)) }
+    if not tags.has_only_attributes(markup) { fail Problem.damaged_tag(line_after(before)) }
+  } else if @field is not none or not is_comment(token, markup) {
+    // Text has tags in it only as the contents of a <script> or the like.
+    inside = if token is :text(_) { markup } else { markup.trim_prefix("<") }
+    if @needs_a_tag_in(inside) { fail Problem.swallowed_tag(line_after(before)) }
+  }
+}
+
+fn Reader.needs_a_tag_in(self, markup: Str) -> Bool {
+  tags.has_tag(markup, if @field is none { tree_tags } else { own_tags })
+}
+
+// A real <P> has no bare words in it, as `n<p and q>1` has.
+fn is_own(tag: html.Tag) -> Bool {
+  own_tags.has(tag.name)
+    and not (tag.name == "p" and tag.attributes.any(((_, value)) => value.is_empty()))
+}
+
+// The tokenizer also calls `<?x>`, `<!x>` and `</ x>` comments.
+fn is_comment(token: html.Token, markup: Str) -> Bool {
+  token is :comment(_) and markup.starts_with("<!--")
+}
+
+// In HTML's text each line ends in LF, and there's no NUL.
+fn as_text(markup: Str) -> Text {
+  markup.replace("\r\n", "\n").replace("\r", "\n").replace("\x00", "")
 }
 
 // An unescaped `<script>` or `<!--`, or a quote that isn't closed, makes one token of the entries
@@ -182,7 +223,7 @@ fn is_address_text(after_ampersand: [u8]) -> Bool {
   not is_escape or is_unended_reference(after_ampersand)
 }
 
-fn Reader.open(edit self, tag: html.Tag, markup: Str) {
+fn Reader.open(edit self, tag: html.Tag, markup: Str, end: Int) {
   match tag.name {
     "a" => {
       link = reread(markup, is_address_text) else tag
@@ -190,7 +231,8 @@ fn Reader.open(edit self, tag: html.Tag, markup: Str) {
     }
     "h3" => @begin_entry(tag, markup, none)
     "dd" => @field = :note
-    "dt" | "hr" => @field = none
+    "dt" => (@field, @end_of_dt) = (none, end)
+    "hr" => @field = none
     "html" => @is_in_html = true
     "br" => @add_text("\n")
     "dl" => {
