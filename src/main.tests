@@ -80,6 +80,23 @@ test "a file on one line that lacks a quote is refused, and no folder is made" w
   })
 }
 
+test "a damaged file's refusal says what's wrong and where, and makes no folder" with scenarios {
+  (entry, message) = each(
+    (`<DT><A HREF="?q="reef"">A</A>`, "a tag on line 2 has a stray or missing quote"),
+    (`<A HREF="a">A</A>`, "a link or a folder on line 2 doesn't follow a <DT>"),
+    (`<DT><A HREF="a">n<k</A>`, "a stray < or a comment on line 2 would swallow a tag"),
+  )
+  with_files(() => {
+    write_file("bad.html", ["<DL>", entry, "</DL>"].join(each("\n", "\r\n", "\r")))
+    expect_refusal(each("bad.html b.html out", "a.html bad.html out"), "bad.html: {message}")
+
+    // The folder's name is still free.
+    app = start_and_decide()
+    app.type_text("y")
+    expect app.wait_for_exit(5s) == 0 and has_results()
+  })
+}
+
 fn start_and_decide() -> HostProcess {
   app = start_command("a.html b.html out", has_terminal: true)
   press(app, "", "Proposed pairs")
