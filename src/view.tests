@@ -224,11 +224,13 @@ fn Driver.press_on(edit self, path: Str, keys: Str) -> Text {
   @press(keys)
 }
 
-fn Driver.place_in_thesis(edit self, path: Str) {
-  _ = @press_on("L/Thesis", "c")
-  @app.outline(:combined).go_to(@at("L/Thesis"))
+fn Driver.place_in(edit self, folder: Str, path: Str) {
+  _ = @press_on(folder, "c")
+  @app.outline(:combined).go_to(@at(folder))
   _ = @press_on(path, "i")
 }
+
+fn Driver.place_in_thesis(edit self, path: Str) { @place_in("L/Thesis", path) }
 
 fn Driver.discarded(self) -> List<Text> {
   ids = @app.merge.trees.links_in(0) + @app.merge.trees.links_in(@at("R"))
@@ -298,6 +300,72 @@ test "both folders of a pair are spared, whichever was placed" {
   for link in ["L/Old/Maps/Atlas", "R/Attic/Charts/Tides"] {
     expect user.home_of(link) == "Combined / Thesis / Maps"
   }
+}
+
+fn with_papers_and_cite() -> Driver {
+  Driver.new("Keep[ Atlas ] Papers[ Buoys ]", "Old[ Junk Cite[ Coral ] ]")
+}
+
+fn Driver.pair_papers_with_cite(edit self) {
+  _ = @press_on("L/Papers", "")
+  _ = @press_on("R/Old/Cite", "p")
+}
+
+// Carries the rest, and expects this outline to be written.
+fn Driver.expect_written(edit self, outline: Str) {
+  _ = @press("aw")
+  expect bookmarks.read(@write().collection) == samples.entries(outline)
+}
+
+test "a pair stays where its right folder was placed when the left one is put back" {
+  (put_back, tally) = each(
+    ("L/Papers", "1 waiting, 0 disputed, 2 kept, 0 merged, 1 discarded"),
+    ("L", "2 waiting, 0 disputed, 1 kept, 0 merged, 1 discarded"),
+  )
+  var user = with_papers_and_cite()
+  user.pair_papers_with_cite()
+  user.place_in("L/Keep", "R/Old/Cite")
+  _ = user.press_on(put_back, "b")
+  screen = user.press_on("R/Old", "x")
+  expect screen.contains("1 link was spared") and screen.contains(tally)
+  user.expect_written("Keep[ Atlas Papers[ Buoys Coral ] ]")
+}
+
+test "nothing is spared once the folder that placed a pair is put back" {
+  var user = with_papers_and_cite()
+  user.pair_papers_with_cite()
+  user.place_in("L/Keep", "R/Old/Cite")
+  _ = user.press_on("R/Old/Cite", "b")
+  screen = user.press_on("R/Old", "x")
+  expect not screen.contains("spared")
+  expect screen.contains("0 waiting, 0 disputed, 2 kept, 0 merged, 2 discarded")
+  user.expect_written("Keep[ Atlas ] Papers[ Buoys ]")
+}
+
+test "two folders that each had their own i are spared until both are put back" {
+  (first, second) = each(("L/Papers", "R/Old/Cite"), ("R/Old/Cite", "L/Papers"))
+  var user = with_papers_and_cite()
+  user.place_in("L/Keep", "L/Papers")
+  user.place_in("L/Keep", "R/Old/Cite")
+  user.pair_papers_with_cite()
+  _ = user.press_on(first, "b")
+  _ = user.press_on("R/Old", "x")
+  expect user.discarded() == ["Junk"]
+  expect user.app.merge.path(user.at("L/Papers")) == "Combined / Keep / Papers"
+  _ = user.press_on(second, "b")
+  _ = user.press_on("R/Old", "x")
+  expect user.discarded() == ["Junk", "Coral"]
+}
+
+test "a pair returns to where its left folder was placed when the right one is put back" {
+  var user = Driver.new("Keep[ a ] Papers[ b ] Later[ c ]", "Old[ Cite[ d ] ]")
+  user.pair_papers_with_cite()
+  user.place_in("L/Keep", "L/Papers")
+  user.place_in("L/Later", "R/Old/Cite")
+  expect user.home_of("L/Papers/b") == "Combined / Later / Papers"
+  _ = user.press_on("R/Old/Cite", "b")
+  _ = user.press_on("L", "x")
+  expect user.home_of("L/Papers/b") == "Combined / Keep / Papers"
 }
 
 test "the count of what's spared leaves out folders, and links that were already discarded" {
