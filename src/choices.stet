@@ -119,6 +119,13 @@ pub fn Choices.apply(edit self, trees: Sources, decision: Decision) {
   // Nothing else moves a node.
   claim decision is :carry_into(_, _) | :put_back(_) or identical(@moved_into, old @moved_into)
 
+  // An `i` stands until she places that same node again, or puts back a branch that has it.
+  claim every id, folder in old @moved_into {
+    @moved_into.get(id) == folder
+      or (decision is :carry_into(branch, _) and branch == id)
+      or decision.may_mark(trees, id, :waiting)
+  }
+
   // A link that she placed stays placed until she puts it back, and while it is, no decision about
   // another node discards it.
   claim every link, _ in old @moved_into {

@@ -56,3 +56,37 @@ test "decisions that make no sense are refused" {
   expect after([:carry_into(6, 1)]) fails :top_stays
   expect after([:carry_into(7, 2)]) fails :not_a_folder
 }
+
+// This keeps its own list of what she pressed `i` on, and asks only what an `x` would discard.
+test "whatever is paired or put back, x spares each folder whose i stands, and its partner" (
+  steps: List<(u8, u8, u8)>,
+) {
+  // 0 L, 1 A, 2 B, 3 b, 4 C, 5 c, and 6 R, 7 X, 8 Y, 9 y, 10 Z, 11 z
+  nested = both("A[ B[ b ] C[ c ] ]", "X[ Y[ y ] Z[ z ] ]")
+  (folders, above) = ([2, 4, 8, 10], [0, 1, 6, 7])
+  var choices = Choices.new(nested), placed = Set<Id>()
+  for (kind, first, second) in steps {
+    (folder, other) = (folders[first % 4], above[second % 4])
+    decision: Decision = match kind % 8 {
+      0 | 1 => :pair(folders[first % 2], folders[2 + second % 2])
+      2 => :unpair(folder)
+      3 | 4 => :carry_into(folder, other)
+      5 | 6 => :put_back(folder)
+      else => :put_back(other)
+    }
+
+    choices.apply(nested, decision) catch _ { continue }
+    if decision is :carry_into(_, _) { placed.add(folder) }
+    if decision is :put_back(branch) {
+      placed.retain(id => not branch <= id < nested.nodes[branch].end)
+    }
+
+    var swept = copy choices
+    for branch in above { swept.apply(nested, :discard(branch)) }
+    for id in placed {
+      for half in [id, choices.partner(id) else id] {
+        expect swept.marks[half + 1] is not :discarded
+      }
+    }
+  }
+}

@@ -24,6 +24,7 @@ type Model {
   picks: List<Pick> = [],
   pairs: List<Pair> = [],
   moves: Map<Id, Id> = Map(),
+  own_moves: Map<Id, Id> = Map(),  // only those of the nodes that she pressed `i` on
   moved_sites: Map<Int, Int> = Map(),
 }
 
@@ -111,6 +112,7 @@ fn Model.apply(edit self, decision: Decision) -> Bool {
     :carry_into(branch, folder) => {
       if @is_top(branch) or @is_link(folder) { return false }
       for id in [branch, @joined(branch)] { @moves[id] = folder }
+      @own_moves[branch] = folder
       @carry(branch)
     }
     :discard(branch) =>
@@ -118,12 +120,7 @@ fn Model.apply(edit self, decision: Decision) -> Bool {
     :put_back(branch) => {
       @withdraw(@leaves(branch), :waiting)
       for id in @ids() {
-        if not @is_within(id, branch) { continue }
-        if @pair_of(id) is some(pair) and @moves.get(pair.left) == @moves.get(pair.right) {
-          for half in [pair.left, pair.right] { _ = @moves.swap_remove(half) }
-        }
-
-        _ = @moves.swap_remove(id)
+        if @is_within(id, branch) { @end_move(id) }
       }
     }
     :pick(link) => {
@@ -135,6 +132,19 @@ fn Model.apply(edit self, decision: Decision) -> Bool {
   }
 
   not @has_ring()
+}
+
+// A pair that's where its right folder was placed stays until that one is put back. Then it goes by
+// the left one's own `i`.
+fn Model.end_move(edit self, id: Id) {
+  _ = @own_moves.swap_remove(id)
+  if @pair_of(id) is some(pair) and @moves.get(pair.left) == @moves.get(pair.right) {
+    if id == pair.left { return }
+    _ = @moves.swap_remove(pair.left)
+    if @own_moves.get(pair.left) is some(folder) { @moves[pair.left] = folder }
+  }
+
+  _ = @moves.swap_remove(id)
 }
 
 fn Model.carry(edit self, branch: Id) {
@@ -355,4 +365,32 @@ test "both files are what the model says, whatever is decided" (seed: u64) {
   expect bookmarks.read(results.collection)
     == model.below(0, 0).map(((id, depth)) => model.entry(id, depth))
   expect results.record.last_bytes(model.record().size) == model.record()
+}
+
+// The decisions above seldom come back to one pair, so these are about little else.
+test "a pair is where the model says, however its folders are placed and put back" (seed: u64) {
+  var rng = random.new(seed), model = Model {}
+  left = model.draw_tree(edit rng, "L")
+  model.right_top = model.nodes.size
+  right = model.draw_tree(edit rng, "R")
+  var merge = Merge.new(Sources.new("L", left, "R", right, ["gclid"]))
+  folders = model.ids().filter(id => not model.is_link(id))
+  a = rng.choice(folders.filter(id => 0 < id < model.right_top)) else return
+  b = rng.choice(folders.filter(id => id > model.right_top)) else return
+  for _ in 0..30 {
+    half = if rng.below(2) == 0 { a } else { b }
+    folder = folders[rng.below(folders.size)]
+    decision: Decision = match rng.below(10) {
+      0 | 1 => :pair(a, b)
+      2 => :unpair(half)
+      3..=5 => :carry_into(half, folder)
+      6 => :put_back(half)
+      7 => :put_back(folder)
+      8 => :discard(folder)
+      else => :carry_rest
+    }
+
+    decide_in_both(edit merge, edit model, decision)
+    expect merge.home(a) == model.home(a)
+  }
 }
