@@ -30,6 +30,8 @@ pub type Choices {
   partners: Map<Id, Id> = Map(),    // in both directions
   named_by_right: Set<Id> = Set(),  // pairs, by their left folders
   moved_into: Map<Id, Id> = Map(),  // what she has placed with `carry_into`, and where
+  // Left folders that are where a right partner was placed, which outranks their own place.
+  taken_along: Map<Id, Id> = Map(),
 }
 
 pub Choices is Equal
@@ -46,6 +48,9 @@ pub spec fn Choices.fits(self, trees: Sources) -> Bool {
     })
     and (every left in @named_by_right { @partners.get(left) is some(right) and left < right })
     and (every _, folder in @moved_into { trees.is_folder(folder) })
+    and (every left, folder in @taken_along {
+      left < trees.right_top and trees.is_folder(left) and trees.is_folder(folder)
+    })
     and every a, mark in @marks {
       every b in 0..a {
         not (mark is :picked and @marks[b] is :picked and trees.groups[a] == trees.groups[b])
@@ -88,12 +93,17 @@ pub fn Choices.home(self, trees: Sources, id: Id) -> Id {
   claim if @fits(trees) { trees.is_folder(result) }
 
   // A node stays in its original folder until she carries it into another.
-  claim if not @moved_into.has(id) and trees.nodes[id].parent is some(parent) {
+  claim if not @moved_into.has(id)
+      and not @taken_along.has(id)
+      and trees.nodes[id].parent is some(parent) {
     result == @stand_in(trees, parent)
   }
 
-  @stand_in(trees, @moved_into.get(id) else trees.nodes[id].parent else id)
+  @stand_in(trees, @destination(id) else trees.nodes[id].parent else id)
 }
+
+// The folder that this node was moved to, alone or with its partner.
+fn Choices.destination(self, id: Id) -> Id? { @taken_along.get(id) else @moved_into.get(id) }
 
 // The node whose title a node of the combined tree has.
 pub fn Choices.namesake(self, id: Id) -> Id {
@@ -117,13 +127,23 @@ pub fn Choices.apply(edit self, trees: Sources, decision: Decision) {
   }
 
   // Nothing else moves a node.
-  claim decision is :carry_into(_, _) | :put_back(_) or identical(@moved_into, old @moved_into)
+  claim decision is :carry_into(_, _) | :put_back(_)
+    or (identical(@moved_into, old @moved_into) and identical(@taken_along, old @taken_along))
 
   // An `i` stands until she places that same node again, or puts back a branch that has it.
   claim every id, folder in old @moved_into {
     @moved_into.get(id) == folder
       or (decision is :carry_into(branch, _) and branch == id)
       or decision.may_mark(trees, id, :waiting)
+  }
+
+  // All of a branch that's put back returns, except a pair that's where its right folder was
+  // placed.
+  claim if decision is :put_back(branch) {
+    every id in branch..trees.nodes[branch].end {
+      @destination(id)
+        == if (old self).is_with_partner(id) { (old self).destination(id) } else { none }
+    }
   }
 
   // A link that she placed stays placed until she puts it back, and while it is, no decision about
@@ -192,15 +212,17 @@ pub fn Choices.apply(edit self, trees: Sources, decision: Decision) {
       if trees.is_top(branch) { fail Refusal.top_stays }
       if trees.is_link(folder) { fail Refusal.not_a_folder }
 
-      // A pair goes by its left folder's move, and the right one needs its own once they part.
-      @moved_into[@stand_in(trees, branch)] = folder
+      // A pair is where its left folder is, so a right one has to take that along.
       @moved_into[branch] = folder
+      left = @stand_in(trees, branch)
+      _ = @taken_along.swap_remove(left)
+      if @moved_into.get(left) != folder { @taken_along[left] = folder }
       @carry(trees, branch)
     }
     :discard(branch) => @discard(trees, branch)
     :put_back(branch) => {
-      for id in trees.leaves_in(branch) { @marks[id] = :waiting }
       @take_back_moves(trees, branch)
+      for id in trees.leaves_in(branch) { @marks[id] = :waiting }
     }
     :pick(link) => @pick(trees, link)
   }
@@ -228,7 +250,9 @@ spec fn Choices.spares(self, trees: Sources, branch: Id, id: Id) -> Bool {
   id < trees.nodes.size and any placed in branch + 1..id + 1 {
     id < trees.nodes[placed].end
       and (@moved_into.has(placed)
-        or (@partners.get(placed) is some(half) and @moved_into.has(half)))
+        or @taken_along.has(placed)
+        or (@partners.get(placed) is some(half)
+          and (@moved_into.has(half) or @taken_along.has(half))))
   }
 }
 
@@ -332,30 +356,65 @@ fn Choices.discard(edit self, trees: Sources, branch: Id) {
 }
 
 fn Choices.is_placed(self, id: Id) -> Bool {
-  @moved_into.has(id) or (@partner(id) is some(partner) and @moved_into.has(partner))
+  @destination(id) is not none
+    or (@partner(id) is some(partner) and @destination(partner) is not none)
 }
 
-// Two paired folders that were carried into the same folder return together.
+// It's the left folder of a pair that's where the right one was placed.
+fn Choices.is_with_partner(self, id: Id) -> Bool {
+  @partner(id) is some(right)
+    and id < right
+    and @moved_into.has(right)
+    and @destination(id) == @moved_into.get(right)
+}
+
+// A pair that's where its right folder was placed stays there until that folder is put back.
 fn Choices.take_back_moves(edit self, trees: Sources, branch: Id) {
-  claim identical(self, Choices { ..old self, moved_into: @moved_into })
-  claim every id, folder in @moved_into {
-    (old @moved_into).get(id) == folder and not branch <= id < trees.nodes[branch].end
+  proved require @fits(trees)
+
+  claim @fits(trees)
+  claim identical(self, Choices { ..old self, moved_into: @moved_into, taken_along: @taken_along })
+  claim branch < trees.nodes.size and every id: Id {
+    @moved_into.get(id)
+      == if branch <= id < trees.nodes[branch].end { none } else { (old @moved_into).get(id) }
   }
 
-  claim every id, _ in old @moved_into {
-    @moved_into.has(id) or @partners.has(id) or branch <= id < trees.nodes[branch].end
+  claim every id, _ in @moved_into { not branch <= id < trees.nodes[branch].end }
+  claim every id in branch..trees.nodes[branch].end {
+    @destination(id)
+      == if (old self).is_with_partner(id) { (old self).destination(id) } else { none }
   }
 
-  moves = copy @moved_into
-  @moved_into.retain((id, folder) => {
-    twin = if @partners.get(id) is some(partner) and moves.get(partner) == folder {
-      partner
-    } else {
-      id
+  for id in branch..trees.nodes[branch].end {
+    invariant every left, folder in @taken_along {
+      left < trees.right_top and trees.is_folder(left) and trees.is_folder(folder)
     }
 
-    not [id, twin].any(half => branch <= half < trees.nodes[branch].end)
-  })
+    invariant every other: Id {
+      @moved_into.get(other)
+        == if branch <= other < id { none } else { (old @moved_into).get(other) }
+    }
+
+    invariant every other in branch..trees.nodes[branch].end {
+      @taken_along.get(other)
+        == if other >= id {
+          (old @taken_along).get(other)
+        } else if (old self).is_with_partner(other) {
+          (old self).destination(other)
+        } else {
+          none
+        }
+    }
+
+    if @partner(id) is some(left) and @is_with_partner(left) { _ = @taken_along.swap_remove(left) }
+    if @is_with_partner(id) and @destination(id) is some(folder) {
+      @taken_along[id] = folder
+    } else {
+      _ = @taken_along.swap_remove(id)
+    }
+
+    _ = @moved_into.swap_remove(id)
+  }
 }
 
 fn Choices.pick(edit self, trees: Sources, link: Id) {
