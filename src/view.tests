@@ -82,6 +82,14 @@ test "folders can be paired by hand, and accepting all leaves those alone" {
   expect user.press("\r").contains("already in a pair")
 }
 
+test "s on a proposal that isn't accepted changes nothing, even if its folder is in a pair" {
+  var user = Driver.new("Thesis[ One ]", "To_cite[ One ] Misc[ Two ]")
+  screen = user.press("2{down}\t{down}{down}p1s")
+  expect screen.contains("[ ] Thesis") and screen.contains("That isn't a paired folder.")
+  _ = user.press("2a3lw")
+  expect bookmarks.read(user.write().collection) == samples.entries("Thesis[ One Two ]")
+}
+
 test "it says so if there's no pair to propose" {
   var user = Driver.new("A[ a ]", "A[ b ]")
   expect user.press("1\ras").contains("No two folders")
