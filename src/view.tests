@@ -90,6 +90,34 @@ test "s on a proposal that isn't accepted changes nothing, even if its folder is
   expect bookmarks.read(user.write().collection) == samples.entries("Thesis[ One Two ]")
 }
 
+test "whatever is paired, s renames just the selected pair, or says that there's none" (
+  by_hand: List<(u8, u8)>,
+  line: u8,
+) {
+  var user = Driver.new("A[ a ] B[ b ] C[ c ]", "X[ a ] Y[ b ] Z[ z ]")
+  (lefts, rights) = ([1, 3, 5], [8, 10, 12])
+  for (a, b) in by_hand { user.app.toggle_pair(lefts[a % 3], rights[b % 3]) }
+  screen_keys = each("1", "2a", "2a\t", "2a\t\t")
+  _ = user.press(screen_keys + down.repeat(line % 4))
+
+  before = copy user.app.merge.chosen.value
+  selected: sources.Id? = if screen_keys == "1" {
+    row = user.app.proposals[user.app.selected_proposal]
+    if before.partner(row.left) == row.right { row.left } else { none }
+  } else {
+    id = user.app.selected(user.app.focused_pane)
+    before.partner(id).map(partner => min(id, partner))
+  }
+
+  expect user.press("s").contains("That isn't a paired folder.") == (selected is none)
+  after = user.app.merge.chosen.value
+  for id in lefts {
+    expect (after.namesake(id) != before.namesake(id)) == (selected == id)
+  }
+
+  expect selected is not none or after == before
+}
+
 test "it says so if there's no pair to propose" {
   var user = Driver.new("A[ a ]", "A[ b ]")
   expect user.press("1\ras").contains("No two folders")
