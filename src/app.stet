@@ -1,5 +1,5 @@
 // The state of the interface, and the actions that all of its screens share.
-import ./choices { Decision }
+import ./choices { Decision, Refusal }
 import ./layout { Row }
 import ./merge { Merge }
 import ./outline { Outline }
@@ -97,6 +97,15 @@ pub fn App.discard(edit self, branch: Id) {
 
 pub fn App.toggle_pair(edit self, left: Id, right: Id) {
   @decide([if @merge.chosen.partner(left) == right { :unpair(left) } else { :pair(left, right) }])
+}
+
+// Either folder may be in a pair with some other, whose name has to stay.
+pub fn App.swap_name(edit self, left: Id, right: Id) {
+  if @merge.chosen.partner(left) == right {
+    @decide([:swap_name(left)])
+  } else {
+    @notice = Refusal.not_paired.message
+  }
 }
 
 // A folder that was paired by hand stays as it is.

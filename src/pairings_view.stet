@@ -42,7 +42,7 @@ pub fn show(edit app: App) {
   }
 
   if ui.is_pressed(:char('a'), help: "accept all") { app.accept_all() }
-  if ui.is_pressed(:char('s'), help: "swap name") { app.decide([:swap_name(pair.left)]) }
+  if ui.is_pressed(:char('s'), help: "swap name") { app.swap_name(pair.left, pair.right) }
 }
 
 fn cell(merge: Merge, pair: Proposal, column: Size) {
