@@ -189,7 +189,11 @@ pub fn Choices.apply(edit self, trees: Sources, decision: Decision) {
       and every id, _ in @moved_into { not branch <= id < trees.nodes[branch].end }
     :pick(link) => succeeds and @is_latest_pick(trees, link)
     :unpair(folder) => fails or @partner(folder) is none
-    :swap_name(_) => true
+    :swap_name(folder) => identical(self, Choices { ..old self, named_by_right: @named_by_right })
+      and every id: Id {
+        (@named_by_right.has(id) != (old @named_by_right).has(id))
+          == (@partners.get(folder) is some(partner) and id == min(folder, partner))
+      }
   }
 
   match decision {
