@@ -1,8 +1,7 @@
 # Notes
 
 ## Open questions
-- Should a link that `--moved` gives the address of another be merged with it? The ticket doesn't
-  say, and writing both would break rule 3. So for now they're duplicates, as "Moved sites" says.
+None.
 
 ## Rules that must always hold
 1. I never lose a link unawares. Each one is kept, merged with its duplicate, or discarded by me,
@@ -12,10 +11,14 @@
 4. Two folders are proposed as a pair or marked "best match" only when each is the other's best
    match, and they're joined only when I say so.
 5. My original files are never changed, and I never get a collection without its record.
-6. A link that I placed with `i` is never discarded by an `x` on a folder that it came from.
+6. A link that I placed with `i` is never discarded by an `x` on a folder that it came from,
+   whichever side it's from.
 7. Enter on a row of Overlaps settles exactly the disputes that the row counts. No other link
    changes its fate or its folder.
 8. A move changes nothing in an address but its host, and only a host that I named.
+9. A file is either refused, or read with every link in its own folder and its address whole, within
+   the limits that README.md gives. What a browser exports, or this program writes, is still read.
+10. `s` changes only the name of the pair that's selected.
 
 ## Other rules
 Addresses
@@ -49,23 +52,29 @@ Pairs
   collections, whatever has been decided since.
 - The two tops are always joined. Folders that merely have the same name aren't, but `p` pairs any
   two by hand.
-- A pair sits where its left folder is, and has that name until it's swapped.
+- A pair sits where its left folder is, and has that name until it's swapped. `s` on a proposal that
+  isn't accepted changes nothing, and says so.
 
 Branches and disputes
 - On any return to Branches, the tree that had the focus has it again. The first time, it's Left.
 - A carried branch keeps its path, unless `i` carries it into another folder. A step that would put
   a folder inside itself is refused.
-- `i` on either folder of a pair moves the pair, and putting that folder back returns it. If the
-  pair is withdrawn, the left folder stays where the pair was. The right one goes where it was last
-  put by an `i` on itself, or else to its original place.
+- `i` on either folder of a pair moves the pair. If the pair is withdrawn, the left folder stays
+  where the pair was. The right one goes where it was last put by an `i` on itself, or else to its
+  original place.
+- `b` on a paired folder, or above it, never ends an `i` that was pressed on the other. A pair that's
+  where its right folder was placed stays until that one is put back, and then goes where the left
+  one's own `i` put it, or else to its original place. A pair that's anywhere else goes to its
+  original place when the left one is put back.
 - Carrying a paired folder carries its partner too, but carrying a folder above it doesn't.
   Discarding affects only the selected branch, so a duplicate elsewhere stays.
 - `x` on a folder or a top leaves as it is each link or subfolder below it that was placed with `i`,
   anywhere, with all that the subfolder holds. It discards the rest, even if `c` or `a` carried it.
   `x` on the placed link or subfolder itself discards it, and so does `x` on its dispute.
 - Something counts as placed until it's put back. Both folders of a pair do while either one does,
-  so putting back the one that wasn't moved ends it for neither. A left folder that stays where its
-  withdrawn pair was placed still counts.
+  so if each had its own `i`, both have to be put back. A left folder that stays where its withdrawn
+  pair was placed still counts. That isn't an `i` of its own, so it ends if the folder is paired
+  again with one that was placed there, and that one is put back.
 - The number of links that were spared leaves out those that were already discarded.
 - Carrying a branch leaves alone what was discarded inside it, unless that's all of it.
 - A dispute opens again if another copy is carried to another folder after the pick. One that's
@@ -102,7 +111,12 @@ Files
 - A file that isn't UTF-8, or that ends in the middle of a list, is refused. Safari's top level has
   no list, and ends at `</HTML>`.
 - A file is also refused if a stray tag, comment or quote would hide an entry, even one that was
-  commented out on purpose. The message gives the line.
+  commented out on purpose. Outside titles and notes, so is one in which a stray tag, but not a
+  comment, would swallow the tag of a link, a folder or a list. The message gives the line.
+- A file with no `<DL>` is refused as no bookmark file, whatever else is wrong with it.
+- An attribute's name may have letters of any alphabet. `NAME=` with white space after it is refused,
+  since what follows could be its value or the next attribute.
+- In what only looks like a tag, `&amp;` and the like aren't decoded. Line ends become LF there too.
 - What looks like an entry inside a link's tag is allowed only within a `javascript:` or `data:`
   address, on that link's own line. The scheme may be in any case, and an icon isn't an address.
 - In an attribute, an `&` is just an `&` unless it begins a whole HTML reference with its `;`. In an

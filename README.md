@@ -11,10 +11,12 @@ Export each collection from its browser as HTML. To try it on the two small ones
 
 There are four screens. `?` explains every key, and `u` undoes a step.
 
-1. **Pairings.** Enter accepts a proposed pair of folders, and `s` swaps which name it keeps.
+1. **Pairings.** Enter accepts a proposed pair of folders, and `s` swaps which name an accepted
+   pair keeps.
 2. **Branches.** `c` carries a branch or a link into the combined tree, and `x` discards it. `a`
    carries all that's still waiting. `i` places it in the folder that's selected in Combined. `x` on
-   a folder spares whatever you placed from inside it, and says how many links that is.
+   a folder spares whatever you placed from inside it, and says how many links that is. `b` puts a
+   branch back, and never ends an `i` that you pressed on its partner.
 3. **Disputes.** A link that was carried to different folders needs one home. Left and Right choose
    it, and Enter picks it.
 4. **Overlaps.** Each row is two folders of the combined tree, and counts the open disputes that have
@@ -41,11 +43,36 @@ are duplicates, so the collection still has each address once. The screens show 
 are in your files. So does "Address" in the record, while "Kept as" is as in the new collection. The
 record also lists the moves. An address with a `\` before its path isn't moved.
 
+## Damaged files
+What a browser exports, or this program writes, is read. A file that was edited by hand or made by a
+script is refused if it breaks one of these rules. The program then says what's wrong and on which
+line, makes no folder, and exits with 1. LF, CRLF and CR each count as one line end.
+
+- A link's or a folder's tag has only attributes, set apart by white space. Each is NAME or
+  NAME=VALUE. A name has only letters, digits, `_`, `-`, `.` and `:`. A value is wholly in quotes, or
+  has no quote at all.
+- Each link and folder follows a `<DT>`, with only white space between. So a note can't hold an `<A>`.
+- In a title or a note, neither a comment nor what only looks like a tag may swallow one of the
+  format's own tags. `n<k` would, if no `>` comes before the next tag, and so would a `<script>` that
+  isn't closed. Write `&lt;` there.
+- No stray markup or missing quote may hide an entry, which is a `<DT>` and then an `<A>` or an
+  `<H3>`. But a bookmarklet's code can look like one, so that's allowed within a `javascript:` or
+  `data:` address, on the link's own line.
+
+The format's own tags are `<A>`, `<H3>`, `<DL>`, `<DT>`, `<DD>`, `<HR>`, `<BR>`, `<P>` and `<HTML>`,
+with their end tags. In a title or a note, anything else that looks like a tag is kept as it's
+written, as in `vector<bool>`. So is a `<P>` with bare words in it, as in `n<p and q>1`. A comment
+there is left out.
+
 ## Limits
-- A file is refused if stray markup or a missing quote would hide an entry, which is a `<DT>` and
-  then an `<A>` or an `<H3>`. But a bookmarklet's code can look like one, so that's allowed within a
-  `javascript:` or `data:` address, on the link's own line. If such an address lacks its closing
-  quote, an entry that follows on the same line can be read as part of it, and isn't in the record.
+- A damaged tag isn't noticed if it still has only attributes. So `HREF="a">b">` and `HREF=a b` are
+  read as `a`, and `HREF="a>A 12" x>` as `a>A 12`. A tag that runs on like that can swallow a `<DL>`
+  or a `</DL>`, which moves links to another folder. After a bookmarklet, it can also swallow an entry
+  on the same line, which isn't in the record. Of two attributes with one name, the first counts.
+- The format's own tags act even in a title or a note, where they may be meant as words. So the title
+  `The <p> tag` loses its `<p>`, `t<dt and x>0` ends a note, and a `</DL>` ends the folder there.
+- A comment between entries is passed over unless it has a whole entry. If it has a `<DL>` or a
+  `</DL>`, links can be in another folder, and an `<A>` in it with no `<DT>` isn't read.
 - In an address, `&amp;`, `&lt;`, `&#5;` and the like are always decoded, though a browser that
   doesn't escape addresses may have meant them as written. So `?gclid=1&lt;id=5` is read as one
   tracking parameter, and is merged with `?gclid=1&lt;id=6`, which the record lists.
@@ -70,11 +97,14 @@ the screens show are only tested. The proofs don't rule out a crash.
 - **Decisions.** A step discards a link, picks a copy or joins two folders only if you asked for
   that, and a step that's refused changes nothing. After any step or undo, the combined tree, the
   disputes and the tally are up to date.
-- **Discarding.** Discarding a folder spares each link or subfolder in it that you placed with `i`,
-  or that's paired with one that you placed, with all that it holds. It discards every other link
-  there. A link counts as placed until you put it back, and until then it's discarded only if you
-  discard that link itself. These rules are proved for one decision at a time. That a step makes
-  each of its decisions in turn is only tested.
+- **Discarding.** Discarding a folder spares each link or subfolder in it that counts as placed, or
+  that's paired with one that does, with all that it holds. It discards every other link there. What
+  you pressed `i` on counts as placed until you put back that very thing or a folder that it came
+  from, whatever you do to its partner. Until then, such a link is discarded only if you discard that
+  link itself. These rules are proved for one decision at a time. That a step makes each of its
+  decisions in turn is only tested.
+- **Names.** Swapping a pair's name changes nothing else. That `s` asks for the selected pair is only
+  tested.
 - **Disputes.** A link is merged into a copy in another folder only if you picked that copy. Every
   disputed link is on the list of open disputes, and a pick ends its dispute with that copy kept. Of
   copies that share a folder, the first is kept unless you picked another.
@@ -93,13 +123,15 @@ the screens show are only tested. The proofs don't rule out a crash.
 ## What's only tested
 - **Reading and writing HTML.** What's written has to read back the same. The reader is also given
   samples in the style of Firefox and Safari, and generated addresses in which any `&` may be bare.
-  A file that's cut short, has stray markup or lacks a quote has to give every entry or be refused,
-  within the limit above. That doesn't check that such a file's addresses, titles, notes and folders
-  are read correctly. No browser has been tried on the output, and the samples are written by hand.
+  A file that's cut short has to give every entry or be refused. Generated tags, quotes and line ends
+  check the rules for damaged files, and a file with markup in its titles and notes has to be refused
+  or read just as it would with that escaped. No browser has been tried on the output, and the
+  samples are written by hand.
 - **The rest of what decisions do:** that a valid step is accepted, which links a carry takes along,
-  where a moved branch stays after later steps, how long a folder counts as placed, the names of
-  folders and which are left out. After random decisions, both files are compared with a slow model,
-  which checks each copy, its folder and its lines in the record.
+  where a moved branch or pair stays after later steps, how long a folder that only moved with its
+  partner counts as placed, the names of folders and which are left out. After random decisions, both
+  files are compared with a slow model, which checks each copy, its folder and its lines in the
+  record.
 - **The rest of Overlaps:** which folders are twins, the order of the rows, that there are no others,
   the count of disputes with three or more homes, and which of a folder's copies is kept. The slow
   model checks those too. Generated keys check that the rows on the screen are current.
