@@ -67,11 +67,4 @@ pub proof fn carried_links_live_on(tree: Combined, trees: Sources, chosen: Choic
   }
 
   merges_stay_in_their_group(tree, trees, chosen)
-  prove every id, node in trees.nodes {
-    if node.new_address(trees.moved) is some(own) and tree.fates[id] is :merged(other) {
-      tree.fates[other] is :kept
-        and trees.nodes[other].new_address(trees.moved) is some(kept)
-        and sources.are_same(kept, own, trees.tracking)
-    }
-  }
 }
