@@ -96,8 +96,10 @@ pub fn read(file: [u8]) -> List<Entry> {
     match token {
       :start(tag) if is_own(tag) => reader.open(tag, markup, tokens.position)
       :end(name) if own_tags.has(name) => reader.close(name)
+      _ if reader.field is none or is_comment(token, markup) => {}
+      // The token's own text would lack the marks around a CDATA section.
       :text(_) => reader.add_text(html.unescape(as_text(markup)))
-      else => if not is_comment(token, markup) { reader.add_text(as_text(markup)) }
+      else => reader.add_text(as_text(markup))
     }
   }
 

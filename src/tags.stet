@@ -9,11 +9,12 @@ const quotes = ascii_set("\"'")
 
 // Whether a start or an end tag with one of these names begins anywhere in the text.
 pub fn has_tag(text: Str, names: [Str]) -> Bool {
-  text.cut('<').1?.split('<').any(after => {
+  (_, some(rest)) = text.cut('<') else return false
+  rest.split('<').any(after => {
     tag = after.trim_prefix("/")
     tag.find_in(after_tag_name) is some(end)
       and names.any(name => tag[..end].equals_no_case_ascii(name))
-  }) else false
+  })
 }
 
 // Whether a start tag has only attributes after its name, each with white space before it.
