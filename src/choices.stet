@@ -216,11 +216,15 @@ pub fn Choices.apply(edit self, trees: Sources, decision: Decision) {
       if trees.is_top(branch) { fail Refusal.top_stays }
       if trees.is_link(folder) { fail Refusal.not_a_folder }
 
-      // A pair is where its left folder is, so a right one has to take that along.
       @moved_into[branch] = folder
+
+      // A pair is where its left folder is, so a right one has to take that along.
       left = @stand_in(trees, branch)
       _ = @taken_along.swap_remove(left)
       if @moved_into.get(left) != folder { @taken_along[left] = folder }
+
+      // This step keeps the proof of `fits` short.
+      prove @fits(trees)
       @carry(trees, branch)
     }
     :discard(branch) => @discard(trees, branch)
