@@ -79,6 +79,14 @@ test "a pair that was moved by its right folder returns when that's put back" {
   expect merge.outline() == "A[ a x ]"
 }
 
+test "a pair that both its folders carried to one place stays when either is put back" {
+  var merge = Merge.new(both("P[ A[ a ] ]", "X[ x ]"))
+  (a, x) = (merge.at("L/P/A"), merge.at("R/X"))
+  expect merge.decide([:pair(a, x), :carry_into(a, 0), :carry_into(x, 0)])
+  expect merge.decide([:put_back(each(a, x)), :carry_rest])
+  expect merge.outline() == "A[ a x ]"
+}
+
 test "a right folder stays where it was carried when its pair is withdrawn" {
   var merge = Merge.new(both("A[ a ] F[ ]", "X[ x ]"))
   x = merge.at("R/X")
@@ -114,10 +122,16 @@ test "a branch stays where it's carried until it's put back, paired or not" (
 ) {
   var merge = Merge.new(both(generated(left), generated(right)))
   trees = copy merge.trees.value
+  var placed = Map<sources.Id, sources.Id>()  // each `i` that stands
   for (kind, first, second) in steps {
     decision = any_decision(merge, kind, first, second)
     _ = merge.decide([decision]) catch _ { continue }
+    if decision is :put_back(top) {
+      placed.retain((id, _) => not top <= id < trees.nodes[top].end)
+    }
+
     :carry_into(branch, folder) = decision else continue
+    placed[branch] = folder
 
     var alone = copy merge.chosen.value
     if alone.partner(branch) is not none { alone.apply(trees, :unpair(branch)) }
@@ -126,8 +140,12 @@ test "a branch stays where it's carried until it's put back, paired or not" (
     var returned = copy merge.chosen.value
     returned.apply(trees, :put_back(branch))
     shown = returned.stand_in(trees, branch)
+
+    // A left partner's own `i` takes over, and a right one's does if it was to the same folder.
+    partners_folder = if returned.partner(branch) is some(other) { placed.get(other) } else { none }
+    held_in = if shown != branch or partners_folder == folder { partners_folder } else { none }
     expect returned.home(trees, shown)
-      == trees.nodes[shown].parent.map(parent => returned.stand_in(trees, parent))
+      == (held_in else trees.nodes[shown].parent).map(home => returned.stand_in(trees, home))
   }
 }
 
