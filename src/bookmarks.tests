@@ -399,6 +399,11 @@ test "a tag is read exactly if it has only attributes" (drawn: List<(u8, u8)>, f
   expect line_of_refusal("<DL>\n<DT><{name}{written.join("")}>T</DL>") == 2
 }
 
+test "damage that leaves only attributes, own tags and comments isn't noticed" {
+  file = `<DL><DT><A HREF=a b>One</A><DT><A HREF="c" HREF="d">The <p> tag</A><!-- <A HREF="e">Gone</A> --></DL>`
+  expect read(file).map(entry => (entry.address, entry.title)) == [("a", "One"), ("c", "The  tag")]
+}
+
 test "what only looks like a tag stays in a title or a note" {
   file = """
     <DL>

@@ -3,6 +3,7 @@ import extra/tui
 import server/scenarios {
   HostProcess, becomes_true, run_command, start_command, write_file, read_file, remove_file,
 }
+import ./samples
 
 const left_file = """
   <DL><DT><H3>Reefs</H3><DL>
@@ -97,6 +98,24 @@ test "a damaged file's refusal says what's wrong and where, and makes no folder"
   })
 }
 
+test "a file that breaks two rules is refused by the one that's checked first" with scenarios {
+  (file, message) = each(
+    (`<DL><A HREF="a"b">x</A></DL>`, "a link or a folder on line 1 doesn't follow a <DT>"),
+    (
+      `<DL><DT><A HREF="a">x<!-- <DT><A HREF="b">y</A> --></A></DL>`,
+      "a stray tag, comment or quote on line 1 hides the links after it",
+    ),
+    (
+      `<DL><DT><A HREF="a">x<!-- <BR> --></A></DL>`,
+      "a stray < or a comment on line 1 would swallow a tag after it",
+    ),
+  )
+  with_files(() => {
+    write_file("bad.html", file)
+    expect_refusal("bad.html b.html out", "bad.html: {message}\n")
+  })
+}
+
 fn start_and_decide() -> HostProcess {
   app = start_command("a.html b.html out", has_terminal: true)
   press(app, "", "Proposed pairs")
@@ -128,6 +147,28 @@ test "Ctrl-C asks first, and a second one ends the program" with scenarios {
     press(app, "\x03", "Quit without writing?")
     app.type_text("\x03")
     expect app.wait_for_exit(1s) == 130 and read_file("out/bookmarks.html") is none
+  })
+}
+
+test "q doesn't ask once every step is undone" with scenarios {
+  with_files(() => {
+    write_file("a.html", bookmarks.write(samples.entries("[ One Two ]")))
+    write_file("b.html", bookmarks.write(samples.entries("Misc[ One Three ]")))
+    app = start_command("a.html b.html out", has_terminal: true)
+    press(app, "", "4 waiting")
+    press(app, "u", "There's nothing to undo.")
+    press(app, "a", "0 waiting")
+    press(app, "u", "Undone.")
+    app.type_text("q")
+    expect app.wait_for_exit(1s) == 0
+    expect screen(app).contains("bookmerge: the merge wasn't finished")
+
+    // The folder's name is still free.
+    write_file("a.html", left_file)
+    write_file("b.html", right_file)
+    next = start_and_decide()
+    next.type_text("y")
+    expect next.wait_for_exit(5s) == 0 and has_results()
   })
 }
 

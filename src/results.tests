@@ -117,6 +117,21 @@ test "a note survives a merge even if it's a part of a longer one" {
     == ["Not for sharing\nfor sharing", "Cite in chapter 12\nCite in chapter 1"]
 }
 
+test "of two keywords, the kept copy's is in the collection and the other's in the record" {
+  one = Entry {
+    depth: 0,
+    title: "A",
+    address: "https://a.test/",
+    attributes: [("shortcuturl", "one")],
+  }
+
+  two = Entry { ..one, address: "https://a.test", attributes: [("shortcuturl", "two")] }
+  var merge = Merge.new(Sources.new("L", [one], "R", [two], []))
+  results = finish(edit merge)
+  expect bookmarks.read(results.collection) == [one]
+  expect results.record.contains("\nKeyword: two\nKept as: https://a.test/\n")
+}
+
 const renamed: List<Move> = [Move { from: "old.test", to: "new.test" }]
 
 test "a move leaves a link's title, note and other attributes" {

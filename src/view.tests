@@ -404,6 +404,31 @@ test "a pair returns to where its left folder was placed when the right one is p
   expect user.home_of("L/Papers/b") == "Combined / Keep / Papers"
 }
 
+fn with_cite_placed_in_later() -> Driver {
+  var user = Driver.new("Keep[ Atlas ] Later[ Dunes ] Papers[ Buoys ]", "Old[ Junk Cite[ Coral ] ]")
+  for folder in ["L/Keep", "L/Later"] { _ = user.press_on(folder, "c") }
+  user.pair_papers_with_cite()
+  user.place_in("L/Later", "R/Old/Cite")
+  user
+}
+
+test "a pair that its left folder placed last returns with it, and the right one is still spared" {
+  var user = with_cite_placed_in_later()
+  user.place_in("L/Keep", "L/Papers")
+  _ = user.press_on("L/Papers", "b")
+  expect user.press_on("R/Old", "x").contains("1 link was spared")
+  user.expect_written("Keep[ Atlas ] Later[ Dunes ] Papers[ Buoys Coral ]")
+  expect user.discarded() == ["Junk"]
+}
+
+test "a left folder stays where its withdrawn pair was placed, and is still spared" {
+  var user = with_cite_placed_in_later()
+  user.pair_papers_with_cite()  // The second time withdraws the pair.
+  _ = user.press_on("R/Old/Cite", "b")
+  expect user.press_on("L", "x").contains("1 link was spared")
+  user.expect_written("Later[ Papers[ Buoys ] ] Old[ Junk Cite[ Coral ] ]")
+}
+
 test "the count of what's spared leaves out folders, and links that were already discarded" {
   var user = Driver.new("Thesis[ a ] Old[ b Maps[ c d e Empty[ ] ] ]", "")
   user.place_in_thesis("L/Old/Maps")
@@ -712,6 +737,17 @@ test "twins don't stop a write, but the question counts them" {
   expect bookmarks.read(files.collection) == samples.entries(
     "Physics[ A B C T P1 P2 P3 P4 ] Reading[ D E R1 R2 ] Recipes[ Soup ] Science[ S1 S2 ] Later[ L1 ] Recipes[ Cake ]"
   )
+}
+
+test "a folder with no name is labeled on Branches and Overlaps, and blank elsewhere" {
+  var user = Driver.new("[ One Two ]", "Misc[ One Three ]")
+  expect user.press("2a").count("▸ (no name)") == 2
+  screen = user.press("3")
+  expect screen.contains("│▶   ") and not screen.contains("(no name)")
+  expect user.press("4").contains("▶ (no name)") and user.rows() == ["(no name) Misc 1"]
+  _ = user.press("\rw")
+  files = user.write()
+  expect files.collection.contains("<H3></H3>") and files.record.contains("Kept in: Combined / \n")
 }
 
 test "twins are counted even if she has never been to Overlaps" {
