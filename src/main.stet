@@ -11,6 +11,7 @@ import ./app { App }
 import ./bookmarks { Entry }
 import ./moves { Host, Move }
 import ./output
+import ./reader
 import ./results { Results }
 import ./sources { Sources }
 import ./view
@@ -57,7 +58,7 @@ type Failure { message: LogLine }
 
 fn load(file: cli.File) -> List<Entry> {
   contents = io.read(file.path()) catch e { fail Failure { message: "can't read {e}" } }
-  bookmarks.read(contents) catch problem {
+  reader.read(contents) catch problem {
     fail Failure { message: "can't read {file}: {problem.message()}" }
   }
 }

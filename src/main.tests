@@ -4,6 +4,7 @@ import server/scenarios {
   HostProcess, becomes_true, run_command, start_command, write_file, read_file, remove_file,
 }
 import ./samples
+import ./writer
 
 const left_file = """
   <DL><DT><H3>Reefs</H3><DL>
@@ -152,8 +153,8 @@ test "Ctrl-C asks first, and a second one ends the program" with scenarios {
 
 test "q doesn't ask once every step is undone" with scenarios {
   with_files(() => {
-    write_file("a.html", bookmarks.write(samples.entries("[ One Two ]")))
-    write_file("b.html", bookmarks.write(samples.entries("Misc[ One Three ]")))
+    write_file("a.html", writer.write(samples.entries("[ One Two ]")))
+    write_file("b.html", writer.write(samples.entries("Misc[ One Three ]")))
     app = start_command("a.html b.html out", has_terminal: true)
     press(app, "", "4 waiting")
     press(app, "u", "There's nothing to undo.")
@@ -246,7 +247,7 @@ test "the command line changes which parameters are tracking" with scenarios {
 // Writes a collection that has these links at its top.
 fn write_links(name: Str, addresses: [Str]) {
   links = addresses.map(text => Entry { depth: 0, title: "Link", address: copy text })
-  write_file(name, bookmarks.write(links))
+  write_file(name, writer.write(links))
 }
 
 // Writes the results, and returns the collection and the record.
@@ -254,7 +255,7 @@ fn finish(app: HostProcess) -> (List<Entry>, Text) {
   app.type_text("wy")
   expect app.wait_for_exit(5s) == 0
   collection = read_file("out/bookmarks.html") else panic("it was written")
-  (bookmarks.read(collection), read_file("out/discarded.txt") else panic("it was written"))
+  (reader.read(collection), read_file("out/discarded.txt") else panic("it was written"))
 }
 
 // Carries everything, and returns the collection's addresses and the record.
@@ -274,7 +275,7 @@ test "a moved site has its new name in the collection, and its old one on screen
   lab = Entry { depth: 0, title: "Lab" }
   people = Entry { depth: 1, title: "People at phys.old.test", address: original }
   with_files(() => {
-    write_file("a.html", bookmarks.write([lab, people]))
+    write_file("a.html", writer.write([lab, people]))
     write_links("b.html", ["https://news.test/"])
     options = if is_moved { "--moved phys.old.test=physics.new.test" } else { "" }
     app = start_command("a.html b.html out {options}", has_terminal: true)

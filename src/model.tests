@@ -6,6 +6,7 @@ import ./choices { Decision }
 import ./merge { Merge }
 import ./moves { Move }
 import ./overlaps { Overlaps }
+import ./reader
 import ./results { Results }
 import ./samples
 import ./sources { Id, Sources }
@@ -362,7 +363,7 @@ test "both files are what the model says, whatever is decided" (seed: u64) {
   }
 
   results = Results.of_merge(merge) else panic("nothing is left to decide")
-  expect bookmarks.read(results.collection)
+  expect reader.read(results.collection)
     == model.below(0, 0).map(((id, depth)) => model.entry(id, depth))
   expect results.record.last_bytes(model.record().size) == model.record()
 }

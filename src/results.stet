@@ -4,6 +4,7 @@ import ./combined
 import ./layout { Row }
 import ./merge { Merge }
 import ./sources { Id }
+import ./writer
 
 pub const collection_name = "bookmarks.html"
 pub const record_name = "discarded.txt"
@@ -13,7 +14,7 @@ pub type Results { pub readonly collection: Text, pub readonly record: Text }
 // There are none while any link is waiting or disputed.
 pub fn Results.of_merge(merge: Merge) -> Results? {
   claim (result is not none) == merge.is_finished()
-  claim if result is some(files) { files.collection == bookmarks.write(collection(merge)) }
+  claim if result is some(files) { files.collection == writer.write(collection(merge)) }
 
   // Each original link is in the combined tree, or else is described in the record.
   claim if result is some(files) {
@@ -25,7 +26,7 @@ pub fn Results.of_merge(merge: Merge) -> Results? {
   }
 
   if not merge.is_finished() { return none }
-  Results { collection: bookmarks.write(collection(merge)), record: record(merge) }
+  Results { collection: writer.write(collection(merge)), record: record(merge) }
 }
 
 fn collection(merge: Merge) -> List<Entry> {

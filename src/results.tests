@@ -1,5 +1,6 @@
 import ./choices
 import ./moves { Move }
+import ./reader
 import ./samples { any_decision, both, generated }
 import ./sources { Sources }
 
@@ -37,7 +38,7 @@ test "the record says what went, from where, and what's left of it" {
   var merge = Merge.new(Sources.new("a.html", left, "b.html", right, ["gclid"]))
   expect merge.decide([:discard(3)])
   results = finish(edit merge)
-  expect bookmarks.read(results.collection)
+  expect reader.read(results.collection)
     == [left[0], Entry { ..left[1], attributes: [("tags", "sea")] }]
   expect results.record == """
     What isn't in bookmarks.html
@@ -101,8 +102,7 @@ test "a pair keeps both folders' details under the name that was chosen" {
   right = [Entry { depth: 0, title: "Favorites", note: "Daily" }]
   var merge = Merge.new(Sources.new("L", left, "R", right, []))
   expect merge.decide([:pair(1, 3), :swap_name(1)])
-  expect bookmarks.read(finish(edit merge).collection)
-    == [Entry { ..right[0], attributes: toolbar }]
+  expect reader.read(finish(edit merge).collection) == [Entry { ..right[0], attributes: toolbar }]
 }
 
 test "a note survives a merge even if it's a part of a longer one" {
@@ -113,7 +113,7 @@ test "a note survives a merge even if it's a part of a longer one" {
   right = [Entry { ..left[0], note: "for sharing" }, Entry { ..left[1], note: "Cite in chapter 1" }]
   var merge = Merge.new(Sources.new("L", left, "R", right, []))
   expect merge.decide([:pair(1, 4)])
-  expect bookmarks.read(finish(edit merge).collection).map(entry => entry.note)
+  expect reader.read(finish(edit merge).collection).map(entry => entry.note)
     == ["Not for sharing\nfor sharing", "Cite in chapter 12\nCite in chapter 1"]
 }
 
@@ -128,7 +128,7 @@ test "of two keywords, the kept copy's is in the collection and the other's in t
   two = Entry { ..one, address: "https://a.test", attributes: [("shortcuturl", "two")] }
   var merge = Merge.new(Sources.new("L", [one], "R", [two], []))
   results = finish(edit merge)
-  expect bookmarks.read(results.collection) == [one]
+  expect reader.read(results.collection) == [one]
   expect results.record.contains("\nKeyword: two\nKept as: https://a.test/\n")
 }
 
@@ -145,7 +145,7 @@ test "a move leaves a link's title, note and other attributes" {
   }
 
   var merge = Merge.new(Sources.new("L", [link], "R", [], [], renamed))
-  expect bookmarks.read(finish(edit merge).collection)
+  expect reader.read(finish(edit merge).collection)
     == [Entry { ..link, address: "https://new.test/a" }]
 }
 
@@ -158,7 +158,7 @@ test "a link that moves to another's address is merged with it, unless a paramet
 
   var merge = Merge.new(Sources.new("L", left, "R", right, [], renamed))
   results = finish(edit merge)
-  expect bookmarks.read(results.collection)
+  expect reader.read(results.collection)
     == [Entry { ..left[0], address: "https://new.test/a?id=1", note: "Cite" }, right[1]]
   expect results.record.contains("Address: https://new.test/a/?id=1\n")
   expect results.record.contains("Kept as: https://new.test/a?id=1\n")
@@ -184,7 +184,7 @@ test "whatever is decided, each original link is in the collection or the record
   }
 
   results = finish(edit merge)
-  kept = addresses_in(bookmarks.read(results.collection))
+  kept = addresses_in(reader.read(results.collection))
   (before, some(after)) = results.record.cut_text("LINKS MERGED") else panic("it has that section")
   (discarded, merged) = (recorded(before), recorded(after))
   originals = addresses_in(samples.entries(generated(left) + generated(right)))

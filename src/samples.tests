@@ -73,3 +73,40 @@ pub fn any_decision(merge: Merge, kind: u8, first: u8, second: u8) -> Decision {
     else => if trees.is_link(a) { :pick(a) } else { :carry_rest }
   }
 }
+
+// Files in the style of two browsers.
+pub const firefox = """
+  <!DOCTYPE NETSCAPE-Bookmark-file-1>
+  <TITLE>Bookmarks</TITLE>
+  <H1>Bookmarks Menu</H1>
+  <DL><p>
+      <DT><H3 ADD_DATE="17">Reefs &amp; kelp</H3>
+      <DD>For chapter 2
+      <DL><p>
+          <DT><A HREF="https://a.test/?x=1&copy=2" TAGS="coral">Atlas</A>
+          <DD>Good maps
+          <HR>
+          <DT><H3>Empty</H3>
+          <DL><p>
+          </DL><p>
+      </DL><p>
+      <DT><A HREF="javascript:go(&quot;x&quot;)">Go</A>
+  </DL>
+  """
+
+pub const safari = """
+  <!DOCTYPE NETSCAPE-Bookmark-file-1>
+  <HTML>
+  <Title>Bookmarks</Title>
+  <H1>Bookmarks</H1>
+  <DT><H3 FOLDED>Favorites</H3>
+  <DL><p>
+      <DT><A HREF="https://a.test/">Atlas</A>
+  </DL><p>
+  <DT><A HREF="https://b.test/">Buoys</A>
+  <DT><H3 FOLDED id="com.apple.ReadingList">Reading List</H3>
+  <DL><p>
+      <DT><A HREF="https://c.test/">Currents</A>
+  </DL><p>
+  </HTML>
+  """

@@ -3,7 +3,7 @@ import ./samples
 import ./sources
 import ./moves { Move }
 import ./results
-import ./bookmarks
+import ./reader
 import ./overlaps { Overlaps }
 
 const down = "\x1b[B"
@@ -87,7 +87,7 @@ test "s on a proposal that isn't accepted changes nothing, even if its folder is
   screen = user.press("2{down}\t{down}{down}p1s")
   expect screen.contains("[ ] Thesis") and screen.contains("That isn't a paired folder.")
   _ = user.press("2a3lw")
-  expect bookmarks.read(user.write().collection) == samples.entries("Thesis[ One Two ]")
+  expect reader.read(user.write().collection) == samples.entries("Thesis[ One Two ]")
 }
 
 test "whatever is paired, s renames just the selected pair, or says that there's none" (
@@ -282,7 +282,7 @@ test "a link that was placed is spared when its folder is discarded" {
 
   _ = user.press("awy")
   files = results.Results.of_merge(user.app.merge) else panic("nothing is left to decide")
-  expect bookmarks.read(files.collection)
+  expect reader.read(files.collection)
     == samples.entries("Thesis[ Paper Keeper ] Extra Attic[ Spare Charts[ Tides ] ]")
   (links, some(folders)) = files.record.cut_text("FOLDERS LEFT OUT") else panic("it has those")
   expect titles_in(links.cut_text("LINKS MERGED").0) == ["Junk", "Atlas"]
@@ -350,7 +350,7 @@ fn Driver.pair_papers_with_cite(edit self) {
 // Carries the rest, and expects this outline to be written.
 fn Driver.expect_written(edit self, outline: Str) {
   _ = @press("aw")
-  expect bookmarks.read(@write().collection) == samples.entries(outline)
+  expect reader.read(@write().collection) == samples.entries(outline)
 }
 
 test "a pair stays where its right folder was placed when the left one is put back" {
@@ -715,7 +715,7 @@ test "a whole merge is settled on Overlaps" {
   screen = user.press("w")
   expect screen.contains("and finish?") and not screen.contains("twins")
   files = user.write()
-  expect bookmarks.read(files.collection) == samples.entries(
+  expect reader.read(files.collection) == samples.entries(
     "Physics[ A B C T P1 P2 P3 P4 S1 S2 ] Reading[ D E R1 R2 ] Recipes[ Soup Cake ] Later[ L1 ]"
   )
   expect titles_in(files.record.cut_text("LINKS MERGED").1 else "").size == 7
@@ -734,7 +734,7 @@ test "twins don't stop a write, but the question counts them" {
   user.expect_no_step("\r", "That changes nothing.")
   expect user.press("w").contains("1 row of twins remains")
   files = user.write()
-  expect bookmarks.read(files.collection) == samples.entries(
+  expect reader.read(files.collection) == samples.entries(
     "Physics[ A B C T P1 P2 P3 P4 ] Reading[ D E R1 R2 ] Recipes[ Soup ] Science[ S1 S2 ] Later[ L1 ] Recipes[ Cake ]"
   )
 }
