@@ -139,7 +139,7 @@ test "a file is refused if stray markup would hide a link" {
     </DL>
     """
 
-  expect read(file) fails :stray_markup(2)
+  expect read(file) fails :hidden_entry(2)
 }
 
 // The line that the message gives. It's none if the file is read, or the message has no line.
@@ -169,12 +169,12 @@ test "a file on one line is refused if a missing quote would hide a link" {
     `HREF="javascript:go()" ICON="data:image/png;base64,AA`,
   )
   rest = `<DT><A HREF="https://b.test/">B</A><DT><A HREF="https://c.test/">C</A>`
-  expect read("<DL><DT><A {first}>A</A>{rest}</DL>") fails :stray_markup(1)
+  expect read("<DL><DT><A {first}>A</A>{rest}</DL>") fails :hidden_entry(1)
 }
 
 test "a file is refused if a missing quote would hide the links after its last list" {
   rest = each("", "<DT><A HREF=c>C</A>")
-  expect read("<DL><DT><A HREF=a>A</A></DL>\n<DT><A HREF=\"b>B</A>{rest}") fails :stray_markup(2)
+  expect read("<DL><DT><A HREF=a>A</A></DL>\n<DT><A HREF=\"b>B</A>{rest}") fails :hidden_entry(2)
 }
 
 test "a file is refused if a tag has a stray quote, or lacks one" {
@@ -547,7 +547,7 @@ test "a link's tag may hold what looks like an entry only as code, on its own li
   if is_code and is_in_place {
     expect read(file).map(entry => entry.title) == ["A", "B"]
   } else {
-    expect read(file) fails :stray_markup(2)
+    expect read(file) fails :hidden_entry(2)
   }
 }
 

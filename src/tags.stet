@@ -1,47 +1,33 @@
-// What a stretch of HTML looks like as it's written. The tokenizer makes a token of anything, as a
-// browser does, so it can't tell a damaged tag from a sound one.
-import unicode
+// Where the bookmark format sees a tag differently from HTML's tokenizer.
+import html
 
-const spaces = ascii_set(" \t\n\r\x0c")
-const after_word = ascii_set(" \t\n\r\x0c>")
-const after_tag_name = ascii_set(" \t\n\r\x0c/>")
-const quotes = ascii_set("\"'")
+// The format's own tags. In a title or a note, any other is just text.
+pub const own_names: [Str] = ["a", "h3", "dl", "dt", "dd", "hr", "br", "p", "html"]
 
-// Whether a start or an end tag with one of these names begins anywhere in the text.
-pub fn has_tag(text: Str, names: [Str]) -> Bool {
-  (_, some(rest)) = text.cut('<') else return false
-  rest.split('<').any(after => {
-    tag = after.trim_prefix("/")
-    tag.find_in(after_tag_name) is some(end)
-      and names.any(name => tag[..end].equals_no_case_ascii(name))
-  })
+// A real <P> has no bare words in it, as `n<p and q>1` has.
+pub fn is_own(tag: html.Tag) -> Bool {
+  own_names.has(tag.name)
+    and not (tag.name == "p" and tag.attributes.any(((_, value)) => value.is_empty()))
 }
 
-// Whether a start tag has only attributes after its name, each with white space before it.
-pub fn has_only_attributes(tag: Str) -> Bool {
-  var rest = tag[tag.find_in(after_tag_name) else tag.size..]
-  while rest.trim_start() != ">" {
-    if rest.bytes.skip(0, spaces) == 0 { return false }
-    rest = after_attribute(rest.trim_start()) else return false
+// The tokenizer also calls `<?x>`, `<!x>` and `</ x>` comments.
+pub fn is_comment(token: html.Token, markup: Str) -> Bool {
+  token is :comment(_) and markup.starts_with("<!--")
+}
+
+// Browsers export an address with its `&` unescaped, so the tokenizer takes `&reg_id=5` for
+// `®_id=5`. This reads a tag again with each `&` escaped that `is_bare` picks by what follows it,
+// and returns none if there's none.
+pub fn reread(markup: Str, is_bare: fn([u8]) -> Bool) -> html.Tag? {
+  var escaped = "", done = 0
+  for at, byte in markup.bytes {
+    if byte == '&' and is_bare(markup.bytes[at + 1..]) {
+      escaped.add("{markup[done..at]}&amp;")
+      done = at + 1
+    }
   }
 
-  true
-}
-
-// What follows the NAME or NAME=VALUE that the text starts with. It's none if there isn't one.
-fn after_attribute(text: Str) -> Str? {
-  (name, value) = text[..try text.find_in(after_word)].cut('=')
-  if name.is_empty() or not name.chars.all(is_in_names) { return none }
-  unquoted = value else return text[name.size..]
-  rest = text[name.size + 1..]
-  if rest.starts_with("\"") { return rest[1..].cut('"').1 }
-  if rest.starts_with("'") { return rest[1..].cut('\'').1 }
-
-  // HTML takes the word after `NAME= ` for its value, though it may be meant as the next attribute.
-  if unquoted.find_in(quotes) is not none or rest.bytes.skip(0, spaces) > 0 { return none }
-  rest[unquoted.size..]
-}
-
-fn is_in_names(char: Char) -> Bool {
-  char is '0'..='9' | '_' | '-' | '.' | ':' or unicode.is_letter(char)
+  if done == 0 { return none }
+  [:start(tag)] = html.tokens(escaped + markup[done..]) else panic("it's still one tag")
+  tag
 }
