@@ -52,10 +52,7 @@ fn source_keys(edit app: App, pane: Pane) {
     target = app.selected(:combined)
     trees = app.merge.trees.value
     app.decide([
-      :carry_into(
-        id,
-        if trees.is_link(target) { app.merge.chosen.home(trees, target) } else { target },
-      ),
+      :place(id, if trees.is_link(target) { app.merge.chosen.home(trees, target) } else { target }),
     ])
   }
 

@@ -3,15 +3,15 @@ import ./fates { Mark }
 import ./sources { Id, Sources }
 
 pub type Decision =
-  | pair(Id, Id)        // a folder from each collection
-  | unpair(Id)          // either folder of a pair
-  | swap_name(Id)       // of a pair, between its left folder's and its right's
-  | carry(Id)           // a branch
-  | carry_rest          // all that's waiting
-  | carry_into(Id, Id)  // a branch, and the combined folder to put it in
-  | discard(Id)         // a branch, apart from what she placed from inside it
-  | put_back(Id)        // a branch, so that it's waiting again
-  | pick(Id)            // the copy of an address to keep
+  | pair(Id, Id)   // a folder from each collection
+  | unpair(Id)     // either folder of a pair
+  | swap_name(Id)  // of a pair, between its left folder's and its right's
+  | carry(Id)      // a branch
+  | carry_rest     // all that's waiting
+  | place(Id, Id)  // a branch, and the combined folder to place it in
+  | discard(Id)    // a branch, apart from what she placed from inside it
+  | put_back(Id)   // a branch, so that it's waiting again
+  | pick(Id)       // the copy of an address to keep
 
 pub table Refusal | message: Str {
   not_two_folders | "Select a folder below the top of each collection."
@@ -29,14 +29,14 @@ pub type Choices {
   pub readonly marks: List<Mark>,
   partners: Map<Id, Id> = Map(),    // in both directions
   named_by_right: Set<Id> = Set(),  // pairs, by their left folders
-  moved_into: Map<Id, Id> = Map(),  // what she has placed with `carry_into`, and where
+  placed_in: Map<Id, Id> = Map(),   // what she has placed with `i`, and where
   // Left folders that are where a right partner was placed, which outranks their own place.
   taken_along: Map<Id, Id> = Map(),
 }
 
 pub Choices is Equal
 
-// Only folders are paired, each with one on the other side, and only folders are carried into.
+// Only folders are paired, each with one on the other side, and a node is placed only in a folder.
 // An address has at most one pick.
 pub spec fn Choices.fits(self, trees: Sources) -> Bool {
   @marks.size == trees.nodes.size
@@ -47,7 +47,7 @@ pub spec fn Choices.fits(self, trees: Sources) -> Bool {
         and @partners.get(b) == a
     })
     and (every left in @named_by_right { @partners.get(left) is some(right) and left < right })
-    and (every _, folder in @moved_into { trees.is_folder(folder) })
+    and (every _, folder in @placed_in { trees.is_folder(folder) })
     and (every left, folder in @taken_along {
       left < trees.right_top and trees.is_folder(left) and trees.is_folder(folder)
     })
@@ -92,18 +92,18 @@ pub fn Choices.stand_in(self, trees: Sources, id: Id) -> Id {
 pub fn Choices.home(self, trees: Sources, id: Id) -> Id {
   claim if @fits(trees) { trees.is_folder(result) }
 
-  // A node stays in its original folder until she carries it into another.
-  claim if not @moved_into.has(id)
+  // A node stays in its original folder until it's placed in another.
+  claim if not @placed_in.has(id)
       and not @taken_along.has(id)
       and trees.nodes[id].parent is some(parent) {
     result == @stand_in(trees, parent)
   }
 
-  @stand_in(trees, @destination(id) else trees.nodes[id].parent else id)
+  @stand_in(trees, @place_of(id) else trees.nodes[id].parent else id)
 }
 
-// The folder that this node was moved to, alone or with its partner.
-fn Choices.destination(self, id: Id) -> Id? { @taken_along.get(id) else @moved_into.get(id) }
+// The folder that this node is placed in, alone or with its partner.
+fn Choices.place_of(self, id: Id) -> Id? { @taken_along.get(id) else @placed_in.get(id) }
 
 // The node whose title a node of the combined tree has.
 pub fn Choices.namesake(self, id: Id) -> Id {
@@ -126,14 +126,14 @@ pub fn Choices.apply(edit self, trees: Sources, decision: Decision) {
     (old @partners).get(a) == b or decision == :pair(a, b) or decision == :pair(b, a)
   }
 
-  // Nothing else moves a node.
-  claim decision is :carry_into(_, _) | :put_back(_)
-    or (identical(@moved_into, old @moved_into) and identical(@taken_along, old @taken_along))
+  // Nothing else changes where a node is placed.
+  claim decision is :place(_, _) | :put_back(_)
+    or (identical(@placed_in, old @placed_in) and identical(@taken_along, old @taken_along))
 
   // An `i` stands until she places that same node again, or puts back a branch that has it.
-  claim every id, folder in old @moved_into {
-    @moved_into.get(id) == folder
-      or (decision is :carry_into(branch, _) and branch == id)
+  claim every id, folder in old @placed_in {
+    @placed_in.get(id) == folder
+      or (decision is :place(branch, _) and branch == id)
       or decision.may_mark(trees, id, :waiting)
   }
 
@@ -141,16 +141,15 @@ pub fn Choices.apply(edit self, trees: Sources, decision: Decision) {
   // placed.
   claim if decision is :put_back(branch) {
     every id in branch..trees.nodes[branch].end {
-      @destination(id)
-        == if (old self).is_with_partner(id) { (old self).destination(id) } else { none }
+      @place_of(id) == if (old self).is_with_partner(id) { (old self).place_of(id) } else { none }
     }
   }
 
   // A link that she placed stays placed until she puts it back, and while it is, no decision about
   // another node discards it.
-  claim every link, _ in old @moved_into {
+  claim every link, _ in old @placed_in {
     if link < trees.nodes.size and trees.is_link(link) {
-      (@moved_into.has(link) or decision.may_mark(trees, link, :waiting))
+      (@placed_in.has(link) or decision.may_mark(trees, link, :waiting))
         and if @marks[link] is :discarded {
           (old @marks)[link] is :discarded or decision == :discard(link)
         }
@@ -173,10 +172,10 @@ pub fn Choices.apply(edit self, trees: Sources, decision: Decision) {
   // And each decision takes effect.
   claim match decision {
     :pair(a, b) => fails or @partner(a) == b
-    :carry_into(branch, folder) => fails
+    :place(branch, folder) => fails
       or (@home(trees, @stand_in(trees, branch)) == @stand_in(trees, folder)
         and @home(trees, branch) == @stand_in(trees, folder)
-        and @moved_into.has(branch))
+        and @placed_in.has(branch))
     :carry(branch) => succeeds
       and every id in trees.leaves_in(branch) { @marks[id] is not :waiting }
     :carry_rest => succeeds
@@ -186,7 +185,7 @@ pub fn Choices.apply(edit self, trees: Sources, decision: Decision) {
     }
     :put_back(branch) => succeeds
       and (every id in trees.leaves_in(branch) { @marks[id] is :waiting })
-      and every id, _ in @moved_into { not branch <= id < trees.nodes[branch].end }
+      and every id, _ in @placed_in { not branch <= id < trees.nodes[branch].end }
     :pick(link) => succeeds and @is_latest_pick(trees, link)
     :unpair(folder) => fails or @partner(folder) is none
     :swap_name(folder) => identical(self, Choices { ..old self, named_by_right: @named_by_right })
@@ -212,16 +211,16 @@ pub fn Choices.apply(edit self, trees: Sources, decision: Decision) {
       @carry_waiting(trees.leaves_in(sources.left_top))
       @carry_waiting(trees.leaves_in(trees.right_top))
     }
-    :carry_into(branch, folder) => {
+    :place(branch, folder) => {
       if trees.is_top(branch) { fail Refusal.top_stays }
       if trees.is_link(folder) { fail Refusal.not_a_folder }
 
-      @moved_into[branch] = folder
+      @placed_in[branch] = folder
 
       // A pair is where its left folder is, so a right one has to take that along.
       left = @stand_in(trees, branch)
       _ = @taken_along.swap_remove(left)
-      if @moved_into.get(left) != folder { @taken_along[left] = folder }
+      if @placed_in.get(left) != folder { @taken_along[left] = folder }
 
       // This step keeps the proof of `fits` short.
       prove @fits(trees)
@@ -229,7 +228,7 @@ pub fn Choices.apply(edit self, trees: Sources, decision: Decision) {
     }
     :discard(branch) => @discard(trees, branch)
     :put_back(branch) => {
-      @take_back_moves(trees, branch)
+      @unplace(trees, branch)
       for id in trees.leaves_in(branch) { @marks[id] = :waiting }
     }
     :pick(link) => @pick(trees, link)
@@ -249,7 +248,7 @@ pub spec fn Decision.may_mark(self, trees: Sources, id: Id, mark: Mark) -> Bool 
       and link < trees.nodes.size
       and id < trees.nodes.size
       and trees.groups[link] == trees.groups[id]
-    :carried => self is :carry(_) | :carry_rest | :carry_into(_, _)
+    :carried => self is :carry(_) | :carry_rest | :place(_, _)
   }
 }
 
@@ -257,10 +256,10 @@ pub spec fn Decision.may_mark(self, trees: Sources, id: Id, mark: Mark) -> Bool 
 spec fn Choices.spares(self, trees: Sources, branch: Id, id: Id) -> Bool {
   id < trees.nodes.size and any placed in branch + 1..id + 1 {
     id < trees.nodes[placed].end
-      and (@moved_into.has(placed)
+      and (@placed_in.has(placed)
         or @taken_along.has(placed)
         or (@partners.get(placed) is some(half)
-          and (@moved_into.has(half) or @taken_along.has(half))))
+          and (@placed_in.has(half) or @taken_along.has(half))))
   }
 }
 
@@ -364,33 +363,31 @@ fn Choices.discard(edit self, trees: Sources, branch: Id) {
 }
 
 fn Choices.is_placed(self, id: Id) -> Bool {
-  @destination(id) is not none
-    or (@partner(id) is some(partner) and @destination(partner) is not none)
+  @place_of(id) is not none or (@partner(id) is some(partner) and @place_of(partner) is not none)
 }
 
 // It's the left folder of a pair that's where the right one was placed.
 fn Choices.is_with_partner(self, id: Id) -> Bool {
   @partner(id) is some(right)
     and id < right
-    and @moved_into.has(right)
-    and @destination(id) == @moved_into.get(right)
+    and @placed_in.has(right)
+    and @place_of(id) == @placed_in.get(right)
 }
 
 // A pair that's where its right folder was placed stays there until that folder is put back.
-fn Choices.take_back_moves(edit self, trees: Sources, branch: Id) {
+fn Choices.unplace(edit self, trees: Sources, branch: Id) {
   proved require @fits(trees)
 
   claim @fits(trees)
-  claim identical(self, Choices { ..old self, moved_into: @moved_into, taken_along: @taken_along })
+  claim identical(self, Choices { ..old self, placed_in: @placed_in, taken_along: @taken_along })
   claim branch < trees.nodes.size and every id: Id {
-    @moved_into.get(id)
-      == if branch <= id < trees.nodes[branch].end { none } else { (old @moved_into).get(id) }
+    @placed_in.get(id)
+      == if branch <= id < trees.nodes[branch].end { none } else { (old @placed_in).get(id) }
   }
 
-  claim every id, _ in @moved_into { not branch <= id < trees.nodes[branch].end }
+  claim every id, _ in @placed_in { not branch <= id < trees.nodes[branch].end }
   claim every id in branch..trees.nodes[branch].end {
-    @destination(id)
-      == if (old self).is_with_partner(id) { (old self).destination(id) } else { none }
+    @place_of(id) == if (old self).is_with_partner(id) { (old self).place_of(id) } else { none }
   }
 
   for id in branch..trees.nodes[branch].end {
@@ -399,8 +396,7 @@ fn Choices.take_back_moves(edit self, trees: Sources, branch: Id) {
     }
 
     invariant every other: Id {
-      @moved_into.get(other)
-        == if branch <= other < id { none } else { (old @moved_into).get(other) }
+      @placed_in.get(other) == if branch <= other < id { none } else { (old @placed_in).get(other) }
     }
 
     invariant every other in branch..trees.nodes[branch].end {
@@ -408,20 +404,20 @@ fn Choices.take_back_moves(edit self, trees: Sources, branch: Id) {
         == if other >= id {
           (old @taken_along).get(other)
         } else if (old self).is_with_partner(other) {
-          (old self).destination(other)
+          (old self).place_of(other)
         } else {
           none
         }
     }
 
     if @partner(id) is some(left) and @is_with_partner(left) { _ = @taken_along.swap_remove(left) }
-    if @is_with_partner(id) and @destination(id) is some(folder) {
+    if @is_with_partner(id) and @place_of(id) is some(folder) {
       @taken_along[id] = folder
     } else {
       _ = @taken_along.swap_remove(id)
     }
 
-    _ = @moved_into.swap_remove(id)
+    _ = @placed_in.swap_remove(id)
   }
 }
 

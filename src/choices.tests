@@ -43,18 +43,18 @@ test "a pair's links share a home, under either name" {
   expect after([:pair(1, 7), :swap_name(1), :unpair(7)]) == after([])
 }
 
-test "a branch that's carried into a folder can be put back" {
-  expect after([:carry_into(9, 4)]).home(trees(), 9) == 4
-  expect after([:pair(1, 7), :carry_into(7, 4)]).home(trees(), 1) == 4
-  expect after([:carry_into(10, 4), :put_back(9)]) == after([])
+test "a branch that's placed in a folder can be put back" {
+  expect after([:place(9, 4)]).home(trees(), 9) == 4
+  expect after([:pair(1, 7), :place(7, 4)]).home(trees(), 1) == 4
+  expect after([:place(10, 4), :put_back(9)]) == after([])
 }
 
 test "decisions that make no sense are refused" {
   expect after([each(Decision.pair(1, 4), :pair(2, 7), :pair(0, 7))]) fails :not_two_folders
   expect after([:pair(1, 7), :pair(4, 7)]) fails :already_paired
   expect after([each(Decision.unpair(1), :swap_name(1))]) fails :not_paired
-  expect after([:carry_into(6, 1)]) fails :top_stays
-  expect after([:carry_into(7, 2)]) fails :not_a_folder
+  expect after([:place(6, 1)]) fails :top_stays
+  expect after([:place(7, 2)]) fails :not_a_folder
 }
 
 // This keeps its own list of what she pressed `i` on, and asks only what an `x` would discard.
@@ -70,13 +70,13 @@ test "whatever is paired or put back, x spares each folder whose i stands, and i
     decision: Decision = match kind % 8 {
       0 | 1 => :pair(folders[first % 2], folders[2 + second % 2])
       2 => :unpair(folder)
-      3 | 4 => :carry_into(folder, other)
+      3 | 4 => :place(folder, other)
       5 | 6 => :put_back(folder)
       else => :put_back(other)
     }
 
     choices.apply(nested, decision) catch _ { continue }
-    if decision is :carry_into(_, _) { placed.add(folder) }
+    if decision is :place(_, _) { placed.add(folder) }
     if decision is :put_back(branch) {
       placed.retain(id => not branch <= id < nested.nodes[branch].end)
     }

@@ -82,7 +82,8 @@ pub fn lay_out(homes: [Id], wanted: [Id]) -> List<Row> {
   rows
 }
 
-// Moving or pairing folders can close a ring of them, which would cut their links off from the top.
+// Placing or pairing folders can close a ring of them, which would cut their links off from the
+// top.
 fn check_for_rings(homes: [Id]) {
   claim if fails { has_ring(homes) }
   claim if succeeds {

@@ -71,26 +71,26 @@ test "a picked copy stays the kept one when an earlier copy joins it in its fold
   expect merge.kept_copy(merge.at("L/a")) == merge.at("R/a")
 }
 
-test "a pair that was moved by its right folder returns when that's put back" {
+test "a pair that was placed by its right folder returns when that's put back" {
   var merge = Merge.new(both("A[ a ] F[ ]", "X[ x ]"))
   x = merge.at("R/X")
-  expect merge.decide([:pair(merge.at("L/A"), x), :carry_into(x, merge.at("L/F"))])
+  expect merge.decide([:pair(merge.at("L/A"), x), :place(x, merge.at("L/F"))])
   expect merge.decide([:put_back(x), :carry(x)])
   expect merge.outline() == "A[ a x ]"
 }
 
-test "a pair that both its folders carried to one place stays when either is put back" {
+test "a pair that both its folders placed in one folder stays when either is put back" {
   var merge = Merge.new(both("P[ A[ a ] ]", "X[ x ]"))
   (a, x) = (merge.at("L/P/A"), merge.at("R/X"))
-  expect merge.decide([:pair(a, x), :carry_into(a, 0), :carry_into(x, 0)])
+  expect merge.decide([:pair(a, x), :place(a, 0), :place(x, 0)])
   expect merge.decide([:put_back(each(a, x)), :carry_rest])
   expect merge.outline() == "A[ a x ]"
 }
 
-test "a right folder stays where it was carried when its pair is withdrawn" {
+test "a right folder stays where it was placed when its pair is withdrawn" {
   var merge = Merge.new(both("A[ a ] F[ ]", "X[ x ]"))
   x = merge.at("R/X")
-  expect merge.decide([:pair(merge.at("L/A"), x), :carry_into(x, merge.at("L/F"))])
+  expect merge.decide([:pair(merge.at("L/A"), x), :place(x, merge.at("L/F"))])
   merge.make(:unpair(x))
   expect merge.outline() == "F[ A[ a ] X[ x ] ]"
 }
@@ -98,11 +98,11 @@ test "a right folder stays where it was carried when its pair is withdrawn" {
 test "no step can put a folder inside itself" {
   var merge = Merge.new(both("A[ a B[ b ] ]", "X[ x Y[ y ] ]"))
   (a, b, x, y) = (merge.at("L/A"), merge.at("L/A/B"), merge.at("R/X"), merge.at("R/X/Y"))
-  expect merge.decide([:carry_into(a, each(a, b))]) fails :inside_itself
-  merge.make(:carry_into(a, y))
+  expect merge.decide([:place(a, each(a, b))]) fails :inside_itself
+  merge.make(:place(a, y))
   expect merge.decide([:pair(b, x)]) fails :inside_itself
-  merge.make(:carry_into(b, x))
-  merge.make(:carry_into(a, b))
+  merge.make(:place(b, x))
+  merge.make(:place(a, b))
   expect merge.decide([:put_back(b)]) fails :inside_itself
   expect merge.outline() == "X[ B[ A[ a ] b ] ]"
 }
@@ -130,7 +130,7 @@ test "a branch stays where it's carried until it's put back, paired or not" (
       placed.retain((id, _) => not top <= id < trees.nodes[top].end)
     }
 
-    :carry_into(branch, folder) = decision else continue
+    :place(branch, folder) = decision else continue
     placed[branch] = folder
 
     var alone = copy merge.chosen.value

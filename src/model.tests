@@ -24,8 +24,8 @@ type Model {
   status: List<Status> = [],
   picks: List<Pick> = [],
   pairs: List<Pair> = [],
-  moves: Map<Id, Id> = Map(),
-  own_moves: Map<Id, Id> = Map(),  // only those of the nodes that she pressed `i` on
+  places: Map<Id, Id> = Map(),
+  own_places: Map<Id, Id> = Map(),  // only those of the nodes that she pressed `i` on
   moved_sites: Map<Int, Int> = Map(),
 }
 
@@ -80,7 +80,7 @@ fn Model.joined(self, id: Id) -> Id {
   if @is_top(id) { 0 } else { @pair_of(id)?.left else id }
 }
 
-fn Model.home(self, id: Id) -> Id { @joined(@moves.get(id) else @nodes[id].parent else 0) }
+fn Model.home(self, id: Id) -> Id { @joined(@places.get(id) else @nodes[id].parent else 0) }
 
 fn Model.has_ring(self) -> Bool {
   @ids().any(id => {
@@ -110,10 +110,10 @@ fn Model.apply(edit self, decision: Decision) -> Bool {
     }
     :carry(branch) => @carry(branch)
     :carry_rest => @carry_waiting(@leaves(0) + @leaves(@right_top))
-    :carry_into(branch, folder) => {
+    :place(branch, folder) => {
       if @is_top(branch) or @is_link(folder) { return false }
-      for id in [branch, @joined(branch)] { @moves[id] = folder }
-      @own_moves[branch] = folder
+      for id in [branch, @joined(branch)] { @places[id] = folder }
+      @own_places[branch] = folder
       @carry(branch)
     }
     :discard(branch) =>
@@ -121,7 +121,7 @@ fn Model.apply(edit self, decision: Decision) -> Bool {
     :put_back(branch) => {
       @withdraw(@leaves(branch), :waiting)
       for id in @ids() {
-        if @is_within(id, branch) { @end_move(id) }
+        if @is_within(id, branch) { @unplace(id) }
       }
     }
     :pick(link) => {
@@ -137,15 +137,15 @@ fn Model.apply(edit self, decision: Decision) -> Bool {
 
 // A pair that's where its right folder was placed stays until that one is put back. Then it goes by
 // the left one's own `i`.
-fn Model.end_move(edit self, id: Id) {
-  _ = @own_moves.swap_remove(id)
-  if @pair_of(id) is some(pair) and @moves.get(pair.left) == @moves.get(pair.right) {
+fn Model.unplace(edit self, id: Id) {
+  _ = @own_places.swap_remove(id)
+  if @pair_of(id) is some(pair) and @places.get(pair.left) == @places.get(pair.right) {
     if id == pair.left { return }
-    _ = @moves.swap_remove(pair.left)
-    if @own_moves.get(pair.left) is some(folder) { @moves[pair.left] = folder }
+    _ = @places.swap_remove(pair.left)
+    if @own_places.get(pair.left) is some(folder) { @places[pair.left] = folder }
   }
 
-  _ = @moves.swap_remove(id)
+  _ = @places.swap_remove(id)
 }
 
 fn Model.carry(edit self, branch: Id) {
@@ -169,7 +169,7 @@ fn Model.carry_waiting(edit self, leaves: [Id]) {
 fn Model.is_spared(self, id: Id, branch: Id) -> Bool {
   if id == branch { return false }
   halves = if @pair_of(id) is some(pair) { [pair.left, pair.right] } else { [id, id] }
-  halves.any(half => @moves.has(half)) or @is_spared(@nodes[id].parent else branch, branch)
+  halves.any(half => @places.has(half)) or @is_spared(@nodes[id].parent else branch, branch)
 }
 
 fn Model.withdraw(edit self, leaves: [Id], status: Status) {
@@ -384,7 +384,7 @@ test "a pair is where the model says, however its folders are placed and put bac
     decision: Decision = match rng.below(10) {
       0 | 1 => :pair(a, b)
       2 => :unpair(half)
-      3..=5 => :carry_into(half, folder)
+      3..=5 => :place(half, folder)
       6 => :put_back(half)
       7 => :put_back(folder)
       8 => :discard(folder)

@@ -67,7 +67,7 @@ pub fn any_decision(merge: Merge, kind: u8, first: u8, second: u8) -> Decision {
     2 => :unpair(a)
     3 => :swap_name(a)
     4 => :carry(a)
-    5 | 6 => :carry_into(a, b)
+    5 | 6 => :place(a, b)
     7 => :discard(a)
     8 => :put_back(a)
     else => if trees.is_link(a) { :pick(a) } else { :carry_rest }

@@ -37,7 +37,7 @@ test "branches are carried, discarded, put back and undone" {
   expect user.press("a").contains("That changes nothing.")
 }
 
-test "a branch is carried into the folder that's selected in the combined tree" {
+test "a branch is placed in the folder that's selected in the combined tree" {
   var user = Driver.new("Reefs[ a ]", "Misc[ c ]")
   _ = user.press("c\t{down}\t{down}{right}\t\t")
   expect user.press("i{right}{down}").contains("Kept in Combined / Reefs / Misc")
@@ -682,10 +682,7 @@ test "folders aren't joined if one would be inside itself" {
 test "a is refused as a whole, even if each row could be joined alone" {
   var user = Driver.new("A[ a b c d ] B[ e f g h ] C[ i j k l ]", "X[ a b ] Y[ e f ] Z[ i j ]")
   _ = user.press("a")
-  user.app.decide([
-    :carry_into(user.at("L/B"), user.at("R/Z")),
-    :carry_into(user.at("L/C"), user.at("R/Y")),
-  ])
+  user.app.decide([:place(user.at("L/B"), user.at("R/Z")), :place(user.at("L/C"), user.at("R/Y"))])
   _ = user.press("4")
   user.expect_no_step("a", "inside itself")
   _ = user.press(down.repeat(each(0..3)) + "p")
