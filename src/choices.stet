@@ -2,6 +2,8 @@
 import ./fates { Mark }
 import ./sources { Id, Sources }
 
+part placing
+
 pub type Decision =
   | pair(Id, Id)   // a folder from each collection
   | unpair(Id)     // either folder of a pair
@@ -101,9 +103,6 @@ pub fn Choices.home(self, trees: Sources, id: Id) -> Id {
 
   @stand_in(trees, @place_of(id) else trees.nodes[id].parent else id)
 }
-
-// The folder that this node is placed in, alone or with its partner.
-fn Choices.place_of(self, id: Id) -> Id? { @taken_along.get(id) else @placed_in.get(id) }
 
 // The node whose title a node of the combined tree has.
 pub fn Choices.namesake(self, id: Id) -> Id {
@@ -212,18 +211,7 @@ pub fn Choices.apply(edit self, trees: Sources, decision: Decision) {
       @carry_waiting(trees.leaves_in(trees.right_top))
     }
     :place(branch, folder) => {
-      if trees.is_top(branch) { fail Refusal.top_stays }
-      if trees.is_link(folder) { fail Refusal.not_a_folder }
-
-      @placed_in[branch] = folder
-
-      // A pair is where its left folder is, so a right one has to take that along.
-      left = @stand_in(trees, branch)
-      _ = @taken_along.swap_remove(left)
-      if @placed_in.get(left) != folder { @taken_along[left] = folder }
-
-      // This step keeps the proof of `fits` short.
-      prove @fits(trees)
+      @place(trees, branch, folder)
       @carry(trees, branch)
     }
     :discard(branch) => @discard(trees, branch)
@@ -359,65 +347,6 @@ fn Choices.discard(edit self, trees: Sources, branch: Id) {
 
     if id != branch and @is_placed(id) { spared_until = max(spared_until, trees.nodes[id].end) }
     if id >= spared_until and trees.is_leaf(id) { @marks[id] = :discarded }
-  }
-}
-
-fn Choices.is_placed(self, id: Id) -> Bool {
-  @place_of(id) is not none or (@partner(id) is some(partner) and @place_of(partner) is not none)
-}
-
-// It's the left folder of a pair that's where the right one was placed.
-fn Choices.is_with_partner(self, id: Id) -> Bool {
-  @partner(id) is some(right)
-    and id < right
-    and @placed_in.has(right)
-    and @place_of(id) == @placed_in.get(right)
-}
-
-// A pair that's where its right folder was placed stays there until that folder is put back.
-fn Choices.unplace(edit self, trees: Sources, branch: Id) {
-  proved require @fits(trees)
-
-  claim @fits(trees)
-  claim identical(self, Choices { ..old self, placed_in: @placed_in, taken_along: @taken_along })
-  claim branch < trees.nodes.size and every id: Id {
-    @placed_in.get(id)
-      == if branch <= id < trees.nodes[branch].end { none } else { (old @placed_in).get(id) }
-  }
-
-  claim every id, _ in @placed_in { not branch <= id < trees.nodes[branch].end }
-  claim every id in branch..trees.nodes[branch].end {
-    @place_of(id) == if (old self).is_with_partner(id) { (old self).place_of(id) } else { none }
-  }
-
-  for id in branch..trees.nodes[branch].end {
-    invariant every left, folder in @taken_along {
-      left < trees.right_top and trees.is_folder(left) and trees.is_folder(folder)
-    }
-
-    invariant every other: Id {
-      @placed_in.get(other) == if branch <= other < id { none } else { (old @placed_in).get(other) }
-    }
-
-    invariant every other in branch..trees.nodes[branch].end {
-      @taken_along.get(other)
-        == if other >= id {
-          (old @taken_along).get(other)
-        } else if (old self).is_with_partner(other) {
-          (old self).place_of(other)
-        } else {
-          none
-        }
-    }
-
-    if @partner(id) is some(left) and @is_with_partner(left) { _ = @taken_along.swap_remove(left) }
-    if @is_with_partner(id) and @place_of(id) is some(folder) {
-      @taken_along[id] = folder
-    } else {
-      _ = @taken_along.swap_remove(id)
-    }
-
-    _ = @placed_in.swap_remove(id)
   }
 }
 
