@@ -132,7 +132,7 @@ pub fn Choices.apply(edit self, trees: Sources, decision: Decision) {
   // An `i` stands until she places that same node again, or puts back a branch that has it.
   claim every id, folder in old @placed_in {
     @placed_in.get(id) == folder
-      or (decision is :place(branch, _) and branch == id)
+      or (decision is :place(branch, _) and branch == id and @placed_in.has(id))
       or decision.may_mark(trees, id, :waiting)
   }
 
@@ -144,14 +144,10 @@ pub fn Choices.apply(edit self, trees: Sources, decision: Decision) {
     }
   }
 
-  // A link that she placed stays placed until she puts it back, and while it is, no decision about
-  // another node discards it.
+  // While a link is placed, no decision about another node discards it.
   claim every link, _ in old @placed_in {
-    if link < trees.nodes.size and trees.is_link(link) {
-      (@placed_in.has(link) or decision.may_mark(trees, link, :waiting))
-        and if @marks[link] is :discarded {
-          (old @marks)[link] is :discarded or decision == :discard(link)
-        }
+    if link < trees.nodes.size and trees.is_link(link) and @marks[link] is :discarded {
+      (old @marks)[link] is :discarded or decision == :discard(link)
     }
   }
 

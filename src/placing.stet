@@ -59,7 +59,6 @@ fn Choices.unplace(edit self, trees: Sources, branch: Id) {
       == if branch <= id < trees.nodes[branch].end { none } else { (old @placed_in).get(id) }
   }
 
-  claim every id, _ in @placed_in { not branch <= id < trees.nodes[branch].end }
   claim every id in branch..trees.nodes[branch].end {
     @place_of(id) == if (old self).is_with_partner(id) { (old self).place_of(id) } else { none }
   }
