@@ -195,20 +195,9 @@ fn App.go_to_open_dispute(edit self) {
   }
 }
 
-// Settles each open dispute in which that collection's copies agree on a home.
+// Settles the open disputes in favor of one collection, as far as it has a single home for each.
 pub fn App.settle_rest(edit self, side: Side) {
-  trees = @merge.trees.value
-  var picks = List<Decision>(), left_open = 0
-  for dispute in @merge.combined.disputes {
-    if not dispute.is_open { continue }
-    own = dispute.copies.filter(id => trees.side(id) == side)
-    if Set.of(own.map(id => @merge.chosen.home(trees, id))).size == 1 {
-      picks.push(:pick(own.first_where(id => @merge.chosen.marks[id] is :picked) else own[0]))
-    } else {
-      left_open += 1
-    }
-  }
-
+  (picks, left_open) = @merge.picks_for_side(side)
   @decide(picks)
   if left_open > 0 {
     @notice = "{left_open} still disputed, for lack of a single home on the {side.name}."

@@ -1,7 +1,7 @@
 // A merge in progress: the sources, the decisions that were made, and the tree that they give.
 import ./choices { Choices, Decision }
 import ./combined { Combined }
-import ./sources { Id, Sources }
+import ./sources { Id, Side, Sources }
 
 // The screen copies this at each key, so its large parts are shared.
 pub type Merge {
@@ -134,6 +134,31 @@ pub fn Merge.path(self, folder: Id) -> Text {
 pub fn Merge.kept_copy(self, link: Id) -> Id? {
   if @combined.fates[link] is :merged(kept) { return kept }
   @trees.copies(link).first_where(other => @combined.fates[other] is :kept)
+}
+
+// Which to keep of some copies that share a home: the one that she picked before, or else the
+// first.
+pub fn Merge.picked_or_first(self, copies: [Id]) -> Id {
+  claim copies.has(result)
+
+  copies.first_where(link => @chosen.marks[link] is :picked) else copies[0]
+}
+
+// A pick for each open dispute in which that collection's copies agree on a home, and the number of
+// open disputes in which they don't.
+pub fn Merge.picks_for_side(self, side: Side) -> (List<Decision>, Size) {
+  var picks = List<Decision>(), left_open = 0
+  for dispute in @combined.disputes {
+    if not dispute.is_open { continue }
+    own = dispute.copies.filter(id => @trees.side(id) == side)
+    if Set.of(own.map(id => @home(id))).size == 1 {
+      picks.push(:pick(@picked_or_first(own)))
+    } else {
+      left_open += 1
+    }
+  }
+
+  (picks, left_open)
 }
 
 pub fn Merge.is_finished(self) -> Bool {

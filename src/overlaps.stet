@@ -232,7 +232,7 @@ fn picks_for(merge: Merge, home: Id, other: Id) -> List<Decision> {
   picks
 }
 
-// Of a dispute's copies in one of its homes, the one that she picked before, or else the first.
+// The copy that's kept if a dispute is given to one of its homes.
 pub fn copy_to_keep(merge: Merge, dispute: Dispute, home: Id) -> Id {
   proved require every link in dispute.copies { link < merge.trees.nodes.size }
 
@@ -240,8 +240,7 @@ pub fn copy_to_keep(merge: Merge, dispute: Dispute, home: Id) -> Id {
     and result < merge.trees.nodes.size
     and merge.home(result) == home
 
-  there = dispute.copies.filter(link => merge.home(link) == home)
-  there.first_where(link => merge.chosen.marks[link] is :picked) else there[0]
+  merge.picked_or_first(dispute.copies.filter(link => merge.home(link) == home))
 }
 
 // Unpaired folders, one from each collection, that are the only two of their name in one folder.
