@@ -50,10 +50,8 @@ fn source_keys(edit app: App, pane: Pane) {
   if ui.is_pressed(:char('i'), help: "carry into") {
     // If a link is selected there, the branch goes beside it.
     target = app.selected(:combined)
-    trees = app.merge.trees.value
-    app.decide([
-      :place(id, if trees.is_link(target) { app.merge.chosen.home(trees, target) } else { target }),
-    ])
+    folder = if app.merge.trees.is_link(target) { app.merge.home(target) } else { target }
+    app.decide([:place(id, folder)])
   }
 
   if ui.is_pressed(:char('x'), help: "discard") { app.discard(id) }
@@ -91,20 +89,20 @@ fn line(app: App, pane: Pane, at: Size) {
   merge = app.merge
   row = app.outline(pane).row(at)
   is_link = merge.trees.is_link(row.id)
-  (fate, namesake, count) = if pane is :combined {
+  (fate, count) = if pane is :combined {
     links = app.outline(pane).branch(at).filter(inner => merge.trees.is_link(inner.id))
     is_disputed = links.any(inner => merge.combined.fates[inner.id] is :disputed)
-    (if is_disputed { Fate.disputed } else { :kept }, merge.chosen.namesake(row.id), links.size)
+    (if is_disputed { Fate.disputed } else { :kept }, links.size)
   } else {
-    (summary(merge, row.id), row.id, merge.trees.links_in(row.id).size)
+    (summary(merge, row.id), merge.trees.links_in(row.id).size)
   }
 
   (mark, color) = sign(fate)
   arrow = if is_link { "" } else if app.outline(pane).is_open(at) { "▾ " } else { "▸ " }
-  shown = if pane is :combined and at == 0 {
-    merge.title(row.id)
+  label = if pane is :combined {
+    merge.label(row.id)
   } else {
-    merge.trees.nodes[namesake].entry.label()
+    merge.trees.nodes[row.id].entry.label()
   }
 
   style = Style { bold: not is_link, strike: fate is :discarded, dim: fate is :discarded }
@@ -112,7 +110,7 @@ fn line(app: App, pane: Pane, at: Size) {
     ui.styled_text(
       [
         Run { text: "{mark} {"  ".repeat(row.depth)}", style: Style { color } },
-        Run { text: arrow + shown, style },
+        Run { text: arrow + label, style },
       ],
       wraps: false,
       width: :fill,

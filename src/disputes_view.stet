@@ -58,9 +58,7 @@ fn cell(merge: Merge, dispute: Dispute, column: Size) {
   }
 }
 
-fn home_name(merge: Merge, link: Id) -> Str {
-  merge.title(merge.chosen.home(merge.trees.value, link))
-}
+fn home_name(merge: Merge, link: Id) -> Str { merge.title(merge.home(link)) }
 
 // Shows two homes at a time, side by side.
 fn homes(merge: Merge, copies: [Id], selected: Size) {

@@ -1,4 +1,5 @@
 // A merge in progress: the sources, the decisions that were made, and the tree that they give.
+import ./bookmarks { Entry }
 import ./choices { Choices, Decision }
 import ./combined { Combined }
 import ./sources { Id, Side, Sources }
@@ -102,10 +103,19 @@ fn Merge.adopt(edit self, take chosen: Choices) {
   @chosen = Frozen.of(chosen)
 }
 
-// The title of a node in the combined tree.
-pub fn Merge.title(self, id: Id) -> Str {
-  if id == sources.left_top { "Combined" } else { @trees.nodes[@chosen.namesake(id)].entry.title }
+const combined_top = Entry { depth: 0, title: "Combined" }
+
+// The entry that gives a node of the combined tree its name.
+fn Merge.named_after(self, id: Id) -> read Entry {
+  if id == sources.left_top { combined_top } else { @trees.nodes[@chosen.namesake(id)].entry }
 }
+
+// A node's title in the combined tree, which is blank for a folder that has no name. Paths, the
+// record and Disputes have this, and twins go by it.
+pub fn Merge.title(self, id: Id) -> Str { @named_after(id).title }
+
+// What Branches and Overlaps call it. A folder that has no title is "(no name)" here.
+pub fn Merge.label(self, id: Id) -> Str { @named_after(id).label() }
 
 // The combined folder that this node is in, or would be in.
 pub fn Merge.home(self, id: Id) -> Id { @chosen.home(@trees.value, id) }
@@ -114,7 +124,7 @@ pub fn Merge.home(self, id: Id) -> Id { @chosen.home(@trees.value, id) }
 pub fn Merge.home_path(self, id: Id) -> Text {
   var titles = List<Text>(), above = id
   while above != sources.left_top {
-    above = @chosen.home(@trees.value, above)
+    above = @home(above)
     titles.push(@title(above))
   }
 
@@ -136,8 +146,7 @@ pub fn Merge.kept_copy(self, link: Id) -> Id? {
   @trees.copies(link).first_where(other => @combined.fates[other] is :kept)
 }
 
-// Which to keep of some copies that share a home: the one that she picked before, or else the
-// first.
+// Of some copies that share a home, the one to keep: her earlier pick, or else the first.
 pub fn Merge.picked_or_first(self, copies: [Id]) -> Id {
   claim copies.has(result)
 

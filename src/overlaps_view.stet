@@ -55,8 +55,8 @@ pub fn show(edit app: App) {
 
 fn cell(app: App, row: Overlap, column: Size) {
   match column {
-    0 => ui.label(name(app.merge, row.first))
-    1 => ui.label(name(app.merge, row.second))
+    0 => ui.label(app.merge.label(row.first))
+    1 => ui.label(app.merge.label(row.second))
     2 => ui.label("{row.disputes.size}", align: :right)
     else => {
       var remarks = List<Str>()
@@ -67,16 +67,11 @@ fn cell(app: App, row: Overlap, column: Size) {
   }
 }
 
-fn name(merge: Merge, folder: Id) -> Str {
-  if folder == sources.left_top { return merge.title(folder) }
-  merge.trees.nodes[merge.chosen.namesake(folder)].entry.label()
-}
-
 // Lists the row's disputed links by the titles that they'd keep in this folder.
 fn folder_panel(merge: Merge, row: Overlap, folder: Id, is_chosen: Bool) {
   border = Style { color: if is_chosen { :cyan } else { :usual }, dim: not is_chosen }
   sign = if is_chosen { "▶ " } else { "" }
-  ui.panel("{sign}{name(merge, folder)}", width: :fill, border_style: border, () => {
+  ui.panel("{sign}{merge.label(folder)}", width: :fill, border_style: border, () => {
     path_view.show("", [merge.path(folder)], dim)
 
     // Twins have the same path, so this tells them apart.
