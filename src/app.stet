@@ -79,11 +79,11 @@ pub fn App.decide(edit self, take decisions: List<Decision>) {
     return
   }
 
-  @show_step(has_changed)
+  @finish_step(has_changed)
 }
 
-fn App.show_step(edit self, has_changed: Bool) {
-  if has_changed { @show_combined() } else { @notice = "That changes nothing." }
+fn App.finish_step(edit self, has_changed: Bool) {
+  if has_changed { @refresh_screens() } else { @notice = "That changes nothing." }
 }
 
 pub fn App.discard(edit self, branch: Id) {
@@ -117,10 +117,11 @@ pub fn App.accept_all(edit self) {
 
 pub fn App.undo(edit self) {
   @notice = if @merge.undo() { "Undone." } else { "There's nothing to undo." }
-  @show_combined()
+  @refresh_screens()
 }
 
-fn App.show_combined(edit self) {
+// Brings the screens' rows and selections up to date with the combined tree.
+fn App.refresh_screens(edit self) {
   @outline(:combined).replace_rows(@merge.combined.rows)
   @select_dispute(min(@selected_dispute, max(@merge.combined.disputes.size - 1, 0)))
   if @screen is :overlaps { @refresh_overlaps() }
@@ -153,7 +154,7 @@ pub fn App.settle_overlap(edit self) {
     panic("a pick is never refused")
   }
 
-  @show_step(has_changed)
+  @finish_step(has_changed)
 }
 
 pub fn App.join_overlap(edit self) {
