@@ -1,5 +1,5 @@
 import ./combined { Dispute, Tally }
-import ./samples { any_decision, both, generated }
+import ./samples { any_decision, both, generated, id_of, make }
 
 // The combined tree as an outline, with a question mark on each disputed link.
 fn Merge.outline(self) -> Text {
@@ -19,69 +19,65 @@ fn Merge.outline(self) -> Text {
   words.join(" ")
 }
 
-fn Merge.at(self, path: Str) -> sources.Id { samples.find(@trees.value, path) }
-
-fn Merge.make(edit self, decision: Decision) { expect @decide([decision]) }
-
 test "a branch comes with the folders above it" {
   var merge = Merge.new(both("a A[ b B[ c ] E[ ] ]", "d"))
   expect merge.outline() == ""
-  merge.make(:carry(merge.at("L/A/B")))
+  make(edit merge, :carry(id_of(merge, "L/A/B")))
   expect merge.outline() == "A[ B[ c ] ]"
-  merge.make(:carry_rest)
+  make(edit merge, :carry_rest)
   expect merge.outline() == "a A[ b B[ c ] E[ ] ] d"
 }
 
 test "pairing two folders ends the disputes between them" {
   var merge = Merge.new(both("A[ a b ]", "P[ X[ b c Y[ d ] ] ]"))
-  merge.make(:carry_rest)
+  make(edit merge, :carry_rest)
   expect merge.outline() == "A[ a b? ] P[ X[ b? c Y[ d ] ] ]"
-  merge.make(:pair(merge.at("L/A"), merge.at("R/P/X")))
+  make(edit merge, :pair(id_of(merge, "L/A"), id_of(merge, "R/P/X")))
   expect merge.outline() == "A[ a b c Y[ d ] ]"
   expect merge.combined.tally == Tally { kept: 4, merged: 1 } and merge.combined.disputes.is_empty()
-  merge.make(:swap_name(merge.at("L/A")))
+  make(edit merge, :swap_name(id_of(merge, "L/A")))
   expect merge.outline() == "X[ a b c Y[ d ] ]"
 }
 
 test "a pick settles a dispute, until another copy arrives" {
   var merge = Merge.new(both("A[ a ] B[ a ]", "X[ a ]"))
-  merge.make(:carry(merge.at("L")))
+  make(edit merge, :carry(id_of(merge, "L")))
   expect merge.combined.disputes == [Dispute { copies: [2, 4], is_open: true }]
-  merge.make(:pick(merge.at("L/B/a")))
+  make(edit merge, :pick(id_of(merge, "L/B/a")))
   expect merge.outline() == "B[ a ]" and not merge.combined.disputes[0].is_open
-  merge.make(:carry(merge.at("R")))
+  make(edit merge, :carry(id_of(merge, "R")))
   expect merge.combined.disputes == [Dispute { copies: [2, 4, 7], is_open: true }]
 }
 
 test "a copy that yielded to a pick that's withdrawn doesn't yield to a later arrival" {
   var merge = Merge.new(both("A[ a ] B[ a ]", "X[ a ]"))
-  picked = merge.at("L/B/a")
-  merge.make(:carry(merge.at("L")))
-  merge.make(:pick(picked))
-  merge.make(each(Decision.discard(picked), :put_back(picked)))
+  picked = id_of(merge, "L/B/a")
+  make(edit merge, :carry(id_of(merge, "L")))
+  make(edit merge, :pick(picked))
+  make(edit merge, each(Decision.discard(picked), :put_back(picked)))
   expect merge.outline() == "A[ a ]"
-  merge.make(:carry(merge.at("R")))
+  make(edit merge, :carry(id_of(merge, "R")))
   expect merge.outline() == "A[ a? ] X[ a? ]"
 }
 
 test "a picked copy stays the kept one when an earlier copy joins it in its folder" {
   var merge = Merge.new(both("a", "a"))
-  merge.make(:pick(merge.at("R/a")))
-  merge.make(:carry_rest)
-  expect merge.kept_copy(merge.at("L/a")) == merge.at("R/a")
+  make(edit merge, :pick(id_of(merge, "R/a")))
+  make(edit merge, :carry_rest)
+  expect merge.kept_copy(id_of(merge, "L/a")) == id_of(merge, "R/a")
 }
 
 test "a pair that was placed by its right folder returns when that's put back" {
   var merge = Merge.new(both("A[ a ] F[ ]", "X[ x ]"))
-  x = merge.at("R/X")
-  expect merge.decide([:pair(merge.at("L/A"), x), :place(x, merge.at("L/F"))])
+  x = id_of(merge, "R/X")
+  expect merge.decide([:pair(id_of(merge, "L/A"), x), :place(x, id_of(merge, "L/F"))])
   expect merge.decide([:put_back(x), :carry(x)])
   expect merge.outline() == "A[ a x ]"
 }
 
 test "a pair that both its folders placed in one folder stays when either is put back" {
   var merge = Merge.new(both("P[ A[ a ] ]", "X[ x ]"))
-  (a, x) = (merge.at("L/P/A"), merge.at("R/X"))
+  (a, x) = (id_of(merge, "L/P/A"), id_of(merge, "R/X"))
   expect merge.decide([:pair(a, x), :place(a, 0), :place(x, 0)])
   expect merge.decide([:put_back(each(a, x)), :carry_rest])
   expect merge.outline() == "A[ a x ]"
@@ -89,29 +85,30 @@ test "a pair that both its folders placed in one folder stays when either is put
 
 test "a right folder stays where it was placed when its pair is withdrawn" {
   var merge = Merge.new(both("A[ a ] F[ ]", "X[ x ]"))
-  x = merge.at("R/X")
-  expect merge.decide([:pair(merge.at("L/A"), x), :place(x, merge.at("L/F"))])
-  merge.make(:unpair(x))
+  x = id_of(merge, "R/X")
+  expect merge.decide([:pair(id_of(merge, "L/A"), x), :place(x, id_of(merge, "L/F"))])
+  make(edit merge, :unpair(x))
   expect merge.outline() == "F[ A[ a ] X[ x ] ]"
 }
 
 test "no step can put a folder inside itself" {
   var merge = Merge.new(both("A[ a B[ b ] ]", "X[ x Y[ y ] ]"))
-  (a, b, x, y) = (merge.at("L/A"), merge.at("L/A/B"), merge.at("R/X"), merge.at("R/X/Y"))
+  (a, b, x, y) =
+    (id_of(merge, "L/A"), id_of(merge, "L/A/B"), id_of(merge, "R/X"), id_of(merge, "R/X/Y"))
   expect merge.decide([:place(a, each(a, b))]) fails :inside_itself
-  merge.make(:place(a, y))
+  make(edit merge, :place(a, y))
   expect merge.decide([:pair(b, x)]) fails :inside_itself
-  merge.make(:place(b, x))
-  merge.make(:place(a, b))
+  make(edit merge, :place(b, x))
+  make(edit merge, :place(a, b))
   expect merge.decide([:put_back(b)]) fails :inside_itself
   expect merge.outline() == "X[ B[ A[ a ] b ] ]"
 }
 
 test "folders that nest in opposite orders can both be paired" {
   var merge = Merge.new(both("A[ a B[ b ] ]", "Y[ b X[ a c ] ]"))
-  merge.make(:pair(merge.at("L/A"), merge.at("R/Y/X")))
-  merge.make(:pair(merge.at("L/A/B"), merge.at("R/Y")))
-  merge.make(:carry_rest)
+  make(edit merge, :pair(id_of(merge, "L/A"), id_of(merge, "R/Y/X")))
+  make(edit merge, :pair(id_of(merge, "L/A/B"), id_of(merge, "R/Y")))
+  make(edit merge, :carry_rest)
   expect merge.outline() == "A[ a B[ b ] c ]"
 }
 

@@ -1,15 +1,10 @@
-import ./choices { Decision }
-import ./samples { both }
+import ./samples { both, id_of, make }
 
 fn carried(left: Str, right: Str) -> Merge {
   var merge = Merge.new(both(left, right))
-  merge.make(:carry_rest)
+  make(edit merge, :carry_rest)
   merge
 }
-
-fn Merge.at(self, path: Str) -> Id { samples.find(@trees.value, path) }
-
-fn Merge.make(edit self, decision: Decision) { expect @decide([decision]) }
 
 fn Merge.rows(self) -> List<Text> {
   Overlaps.new(self).rows.map(row => {
@@ -25,18 +20,18 @@ test "rows go by their disputes, and then by the order of their folders" {
 test "a pair is one home, and goes by its left folder" {
   var merge = carried("A[ a ] B[ a b ]", "X[ b ] Y[ a a b ]")
   expect merge.rows().is_empty() and Overlaps.new(merge).scattered == 2
-  merge.make(:pair(merge.at("L/A"), merge.at("R/Y")))
-  merge.make(:swap_name(merge.at("L/A")))
+  make(edit merge, :pair(id_of(merge, "L/A"), id_of(merge, "R/Y")))
+  make(edit merge, :swap_name(id_of(merge, "L/A")))
   expect merge.rows() == ["Y B 1"] and Overlaps.new(merge).scattered == 1
 }
 
 test "a copy that lost to a pick is a home again when its dispute reopens" {
   var merge = Merge.new(both("A[ a ] B[ a ]", "X[ a ]"))
-  merge.make(:carry(merge.at("L")))
+  make(edit merge, :carry(id_of(merge, "L")))
   expect merge.rows() == ["A B 1"]
-  merge.make(:pick(merge.at("L/A/a")))
+  make(edit merge, :pick(id_of(merge, "L/A/a")))
   expect Overlaps.new(merge) == Overlaps { rows: [], scattered: 0 }
-  merge.make(:carry_rest)
+  make(edit merge, :carry_rest)
   expect Overlaps.new(merge) == Overlaps { rows: [], scattered: 1 }
 }
 
@@ -50,31 +45,31 @@ test "twins are the only two folders of their name, one from each collection" {
 
 test "twins go by the combined tree" {
   var merge = carried("P[ A[ a ] B[ b ] ]", "Q[ A[ x ] C[ y ] ] A[ z ]")
-  merge.make(:pair(merge.at("L/P"), merge.at("R/Q")))
+  make(edit merge, :pair(id_of(merge, "L/P"), id_of(merge, "R/Q")))
   expect merge.rows() == ["A A 0 twins"]
 
   // A pair is a third of the name only while it keeps that name, and is never a twin itself.
-  merge.make(:pair(merge.at("L/P/B"), merge.at("R/A")))
+  make(edit merge, :pair(id_of(merge, "L/P/B"), id_of(merge, "R/A")))
   expect merge.rows() == ["A A 0 twins"]
-  merge.make(:swap_name(merge.at("L/P/B")))
+  make(edit merge, :swap_name(id_of(merge, "L/P/B")))
   expect merge.rows().is_empty()
-  merge.make(:discard(merge.at("L/P/A")))
+  make(edit merge, :discard(id_of(merge, "L/P/A")))
   expect merge.rows().is_empty()
 }
 
 test "a folder that's left out is neither a twin nor a third" {
   var merge = carried("A[ a ] A[ b ]", "A[ c ]")
-  merge.make(:discard(merge.at("L/A")))
+  make(edit merge, :discard(id_of(merge, "L/A")))
   expect merge.rows() == ["A A 0 twins"]
-  merge.make(:put_back(merge.at("R/A")))
+  make(edit merge, :put_back(id_of(merge, "R/A")))
   expect merge.rows().is_empty()
 }
 
 test "of several copies in the chosen folder, the picked one is kept, or else the first" {
   var merge = Merge.new(both("A[ a a b b ]", "X[ a b ]"))
-  merge.make(:carry(merge.at("L")))
-  merge.make(:pick(3))
-  merge.make(:carry_rest)
-  expect settle(edit merge, merge.at("L/A"), merge.at("R/X"))
+  make(edit merge, :carry(id_of(merge, "L")))
+  make(edit merge, :pick(3))
+  make(edit merge, :carry_rest)
+  expect settle(edit merge, id_of(merge, "L/A"), id_of(merge, "R/X"))
   expect merge.kept_copy(2) == 3 and merge.kept_copy(5) == 4
 }

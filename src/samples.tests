@@ -35,6 +35,11 @@ pub fn find(both: Sources, path: Str) -> Id {
   panic("there's no {path}")
 }
 
+pub fn id_of(merge: Merge, path: Str) -> Id { find(merge.trees.value, path) }
+
+// Makes a decision, and expects it to change something.
+pub fn make(edit merge: Merge, decision: Decision) { expect merge.decide([decision]) }
+
 // Makes an outline from generated numbers. There are few addresses, so that duplicates are common.
 pub fn generated(numbers: [u8]) -> Text {
   var outline = "", depth = 0

@@ -1,5 +1,5 @@
 // A Session runs the view with no terminal.
-import ./samples
+import ./samples { id_of }
 import ./sources
 import ./moves { Move }
 import ./results
@@ -125,7 +125,7 @@ test "it says so if there's no pair to propose" {
 
 fn Driver.home_of(self, path: Str) -> Text? {
   merge = @app.merge
-  merge.home_path(try merge.kept_copy(samples.find(merge.trees.value, path)))
+  merge.home_path(try merge.kept_copy(id_of(merge, path)))
 }
 
 test "each dispute is given a home in turn, which can be changed" {
@@ -249,12 +249,10 @@ fn with_old_folders() -> Driver {
   )
 }
 
-fn Driver.at(self, path: Str) -> sources.Id { samples.find(@app.merge.trees.value, path) }
-
 // Tabs to the node's tree, selects it, and types the keys.
 fn Driver.press_on(edit self, path: Str, keys: Str) -> Text {
   pane: app.Pane = if path.starts_with("L") { :left } else { :right }
-  @app.outline(pane).go_to(@at(path))
+  @app.outline(pane).go_to(id_of(@app.merge, path))
   _ = @press("")
   while @session.focused_name() != pane.name { _ = @press("\t") }
   @press(keys)
@@ -262,14 +260,14 @@ fn Driver.press_on(edit self, path: Str, keys: Str) -> Text {
 
 fn Driver.place_in(edit self, folder: Str, path: Str) {
   _ = @press_on(folder, "c")
-  @app.outline(:combined).go_to(@at(folder))
+  @app.outline(:combined).go_to(id_of(@app.merge, folder))
   _ = @press_on(path, "i")
 }
 
 fn Driver.place_in_thesis(edit self, path: Str) { @place_in("L/Thesis", path) }
 
 fn Driver.discarded(self) -> List<Text> {
-  ids = @app.merge.trees.links_in(0) + @app.merge.trees.links_in(@at("R"))
+  ids = @app.merge.trees.links_in(0) + @app.merge.trees.links_in(id_of(@app.merge, "R"))
   ids.filter(id => @app.merge.combined.fates[id] is :discarded).map(id => copy @app.merge.title(id))
 }
 
@@ -387,7 +385,7 @@ test "two folders that each had their own i are spared until both are put back" 
   _ = user.press_on(first, "b")
   _ = user.press_on("R/Old", "x")
   expect user.discarded() == ["Junk"]
-  expect user.app.merge.path(user.at("L/Papers")) == "Combined / Keep / Papers"
+  expect user.app.merge.path(id_of(user.app.merge, "L/Papers")) == "Combined / Keep / Papers"
   _ = user.press_on(second, "b")
   _ = user.press_on("R/Old", "x")
   expect user.discarded() == ["Junk", "Coral"]
@@ -452,7 +450,7 @@ test "x goes to the tree that had the focus before she left Branches" {
   var user = with_old_folders()
   _ = user.press("{down}\t{down}{down}" + each("32", "12", "3w") + "x")
   expect user.discarded() == ["Spare", "Tides"]
-  expect user.app.merge.combined.fates[user.at("L/Thesis/Paper")] is :waiting
+  expect user.app.merge.combined.fates[id_of(user.app.merge, "L/Thesis/Paper")] is :waiting
 }
 
 test "only Tab or a click moves the focus to another tree" (steps: [(u8, u8); 30]) {
@@ -608,11 +606,12 @@ test "Enter gives a row's disputes to the chosen folder, as one step" {
   screen = user.press("{right}\r")
   expect screen.contains("0 waiting, 7 disputed, 14 kept, 3 merged, 0 discarded")
   for title in ["A", "B", "C"] {
-    expect user.app.merge.kept_copy(user.at("L/Physics/{title}")) == user.at("R/Science/{title}")
+    expect user.app.merge.kept_copy(id_of(user.app.merge, "L/Physics/{title}"))
+      == id_of(user.app.merge, "R/Science/{title}")
     expect user.home_of("L/Physics/{title}") == "Combined / Science"
   }
 
-  expect user.app.merge.combined.fates[user.at("L/Physics/T")] is :disputed
+  expect user.app.merge.combined.fates[id_of(user.app.merge, "L/Physics/T")] is :disputed
   expect user.rows() == first_rows[1..] and screen.contains("▶ Reading")
   _ = user.press("u")
   user.expect_first_rows()
@@ -663,7 +662,10 @@ test "a joins only the rows that are there when it's pressed" {
   // The two S folders are best matches, but have no row until their parents are one.
   var user = Driver.new("A[ a b c d S[ s t ] ] B[ e f g h ]", "X[ a b S[ s t x ] ] Y[ e f ]")
   _ = user.press("2a")
-  user.app.decide([:pick(user.at("L/A/S/s")), :pick(user.at("L/A/S/t"))])
+  user.app.decide([
+    :pick(id_of(user.app.merge, "L/A/S/s")),
+    :pick(id_of(user.app.merge, "L/A/S/t")),
+  ])
   _ = user.press("4")
   expect user.rows() == ["A X 2 best match", "B Y 2 best match"]
   expect user.press("a").contains("Joined 2 pairs") and user.rows() == ["S S 0 best match, twins"]
@@ -673,7 +675,7 @@ test "a joins only the rows that are there when it's pressed" {
 test "folders aren't joined if one would be inside itself" {
   var user = grown_apart()
   _ = user.press("a")
-  user.app.outline(:combined).go_to(user.at("R/Science"))
+  user.app.outline(:combined).go_to(id_of(user.app.merge, "R/Science"))
   _ = user.press_on("L/Physics", "i4")
   expect user.rows() == first_rows
   user.expect_no_step(each("p", "a"), "inside itself")
@@ -682,7 +684,10 @@ test "folders aren't joined if one would be inside itself" {
 test "a is refused as a whole, even if each row could be joined alone" {
   var user = Driver.new("A[ a b c d ] B[ e f g h ] C[ i j k l ]", "X[ a b ] Y[ e f ] Z[ i j ]")
   _ = user.press("a")
-  user.app.decide([:place(user.at("L/B"), user.at("R/Z")), :place(user.at("L/C"), user.at("R/Y"))])
+  user.app.decide([
+    :place(id_of(user.app.merge, "L/B"), id_of(user.app.merge, "R/Z")),
+    :place(id_of(user.app.merge, "L/C"), id_of(user.app.merge, "R/Y")),
+  ])
   _ = user.press("4")
   user.expect_no_step("a", "inside itself")
   _ = user.press(down.repeat(each(0..3)) + "p")
@@ -695,7 +700,8 @@ test "p joins a row that isn't marked, but not the top" {
   user.expect_no_step("a", "That changes nothing.")
   user.expect_no_step("p", "The top can't be joined")
   _ = user.press("{down}p")
-  expect user.app.merge.chosen.partner(user.at("L/Tax")) == user.at("R/Garden")
+  expect user.app.merge.chosen.partner(id_of(user.app.merge, "L/Tax"))
+    == id_of(user.app.merge, "R/Garden")
   expect user.rows() == ["Combined Tax 1"]
 }
 
@@ -757,7 +763,7 @@ test "whatever is pressed, the overlaps on view are current, and only p or a joi
 ) {
   keys = ["2a", "3", "4", "4", "\r", "\r", "a", "p", "u", "x", "l", "w", "n", "\t", down, right]
   var user = on_overlaps(grown_apart())
-  folders = ["L/Physics", "L/Reading", "L/Recipes"].map(path => user.at(path))
+  folders = ["L/Physics", "L/Reading", "L/Recipes"].map(path => id_of(user.app.merge, path))
   for choice in presses {
     key = keys[choice % keys.size]
     before = folders.map(id => user.app.merge.chosen.partner(id))
