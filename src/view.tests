@@ -1,29 +1,10 @@
-// A Session runs the view with no terminal.
+import ./driver { Driver, down, left_arrow, right_arrow, titles_in }
 import ./samples { id_of }
 import ./sources
 import ./moves { Move }
 import ./results
 import ./reader
 import ./overlaps { Overlaps }
-
-const down = "\x1b[B"
-const left_arrow = "\x1b[D"
-const right = "\x1b[C"
-
-type Driver { app: App, session: ui.Session }
-
-fn Driver.new(left_outline: Str, right_outline: Str) -> Driver {
-  Driver {
-    app: App.new(samples.both(left_outline, right_outline)),
-    session: ui.Session.new((80, 24)),
-  }
-}
-
-// Types the keys, and returns the text on the screen.
-fn Driver.press(edit self, keys: Str) -> Text {
-  @session.send_keys(keys)
-  @session.render((edit provider) => with ui.View = edit provider { show(edit @app) }).text()
-}
 
 test "branches are carried, discarded, put back and undone" {
   var user = Driver.new("Reefs[ a b ] Junk[ z ]", "Misc[ c ]")
@@ -39,8 +20,8 @@ test "branches are carried, discarded, put back and undone" {
 
 test "a branch is placed in the folder that's selected in the combined tree" {
   var user = Driver.new("Reefs[ a ]", "Misc[ c ]")
-  _ = user.press("c\t{down}\t{down}{right}\t\t")
-  expect user.press("i{right}{down}").contains("Kept in Combined / Reefs / Misc")
+  _ = user.press("c\t{down}\t{down}{right_arrow}\t\t")
+  expect user.press("i{right_arrow}{down}").contains("Kept in Combined / Reefs / Misc")
   expect user.press("\t\t{down}i").contains("That would put a folder inside itself.")
 }
 
@@ -123,19 +104,14 @@ test "it says so if there's no pair to propose" {
   expect user.press("1\ras").contains("No two folders")
 }
 
-fn Driver.home_of(self, path: Str) -> Text? {
-  merge = @app.merge
-  merge.home_path(try merge.kept_copy(id_of(merge, path)))
-}
-
 test "each dispute is given a home in turn, which can be changed" {
   var user = Driver.new("A[ a b c d ] B[ a e f ]", "X[ a x y ] Y[ b z w ]")
   expect user.press("3").contains("None.")
   expect user.press("2a3").contains("Home 1 of 3")
-  expect user.press("{right}{right}").contains("▶ X")
+  expect user.press("{right_arrow}{right_arrow}").contains("▶ X")
   expect user.press("\r").contains("Home 2 of 2") and user.home_of("L/A/a") == "Combined / X"
   expect user.press("\r").contains("0 disputed") and user.home_of("L/A/b") == "Combined / A"
-  expect user.press("{right}\r").contains("▶ Y") and user.home_of("L/A/b") == "Combined / Y"
+  expect user.press("{right_arrow}\r").contains("▶ Y") and user.home_of("L/A/b") == "Combined / Y"
   expect user.press("x").contains("2 discarded") and user.home_of("L/A/b") is none
 }
 
@@ -205,12 +181,12 @@ test "the help mentions moved sites only if there are some" {
 
 test "no keys break the screen, whatever its size" (
   left: [u8; 10],
-  other: [u8; 10],
+  right: [u8; 10],
   size: (u8, u8),
   presses: [u8; 30],
   starts_carried: Bool,
 ) {
-  var user = Driver.new(samples.generated(left), samples.generated(other))
+  var user = Driver.new(samples.generated(left), samples.generated(right))
   user.session.resize((size.0 + 1, size.1 % 40 + 1))
   _ = user.press(if starts_carried { "2a4" } else { "" })
   for choice in presses {
@@ -249,27 +225,7 @@ fn with_old_folders() -> Driver {
   )
 }
 
-// Tabs to the node's tree, selects it, and types the keys.
-fn Driver.press_on(edit self, path: Str, keys: Str) -> Text {
-  pane: app.Pane = if path.starts_with("L") { :left } else { :right }
-  @app.outline(pane).go_to(id_of(@app.merge, path))
-  _ = @press("")
-  while @session.focused_name() != pane.name { _ = @press("\t") }
-  @press(keys)
-}
-
-fn Driver.place_in(edit self, folder: Str, path: Str) {
-  _ = @press_on(folder, "c")
-  @app.outline(:combined).go_to(id_of(@app.merge, folder))
-  _ = @press_on(path, "i")
-}
-
 fn Driver.place_in_thesis(edit self, path: Str) { @place_in("L/Thesis", path) }
-
-fn Driver.discarded(self) -> List<Text> {
-  ids = @app.merge.trees.links_in(0) + @app.merge.trees.links_in(id_of(@app.merge, "R"))
-  ids.filter(id => @app.merge.combined.fates[id] is :discarded).map(id => copy @app.merge.title(id))
-}
 
 test "a link that was placed is spared when its folder is discarded" {
   var user = with_old_folders()
@@ -285,10 +241,6 @@ test "a link that was placed is spared when its folder is discarded" {
   (links, some(folders)) = files.record.cut_text("FOLDERS LEFT OUT") else panic("it has those")
   expect titles_in(links.cut_text("LINKS MERGED").0) == ["Junk", "Atlas"]
   expect titles_in(folders) == ["Old", "Maps"]
-}
-
-fn titles_in(section: Str) -> List<Str> {
-  section.lines().filter_map(line => line.strip_prefix("Title:   "))
 }
 
 test "a subfolder that was placed is spared each time, until it's discarded itself" {
@@ -343,12 +295,6 @@ fn with_papers_and_cite() -> Driver {
 fn Driver.pair_papers_with_cite(edit self) {
   _ = @press_on("L/Papers", "")
   _ = @press_on("R/Old/Cite", "p")
-}
-
-// Carries the rest, and expects this outline to be written.
-fn Driver.expect_written(edit self, outline: Str) {
-  _ = @press("aw")
-  expect reader.read(@write().collection) == samples.entries(outline)
 }
 
 test "a pair stays where its right folder was placed when the left one is put back" {
@@ -492,8 +438,8 @@ test "a Tab counts even if she leaves Branches with the very next key" {
 }
 
 // Each side has these folders, below one whose name is wider than the screen.
-fn with_long_paths(left: Str, other: Str) -> Driver {
-  Driver.new("{"l".repeat(90)}[ {left} ]", "{"r".repeat(90)}[ {other} ]")
+fn with_long_paths(left: Str, right: Str) -> Driver {
+  Driver.new("{"l".repeat(90)}[ {left} ]", "{"r".repeat(90)}[ {right} ]")
 }
 
 fn has_cut_path(screen: Str, lead: Str, end: Str) -> Bool {
@@ -575,10 +521,11 @@ test "the selected row shows its folders' paths and its disputed links" {
   var screen = user.press("")
   expect screen.contains("Combined / Physics") and screen.contains("Combined / Science")
   expect ["A", "B", "C", "T", "D"].map(title => screen.count("│{title} ")) == [2, 2, 2, 0, 0]
-  expect screen.contains("▶ Physics") and user.press(right).contains("▶ Science")
-  expect user.press(right).contains("▶ Science") and user.press(left_arrow).contains("▶ Physics")
+  expect screen.contains("▶ Physics") and user.press(right_arrow).contains("▶ Science")
+  expect user.press(right_arrow).contains("▶ Science")
+    and user.press(left_arrow).contains("▶ Physics")
 
-  screen = user.press(right + down)
+  screen = user.press(right_arrow + down)
   expect screen.contains("▶ Reading") and screen.contains("Combined / Reading")
   expect ["A", "D", "E"].map(title => screen.count("│{title} ")) == [0, 2, 2]
   screen = user.press(down)
@@ -603,7 +550,7 @@ test "a mark goes by the original collections, and needs both folders unpaired" 
 
 test "Enter gives a row's disputes to the chosen folder, as one step" {
   var user = on_overlaps(grown_apart())
-  screen = user.press("{right}\r")
+  screen = user.press("{right_arrow}\r")
   expect screen.contains("0 waiting, 7 disputed, 14 kept, 3 merged, 0 discarded")
   for title in ["A", "B", "C"] {
     expect user.app.merge.kept_copy(id_of(user.app.merge, "L/Physics/{title}"))
@@ -619,7 +566,7 @@ test "Enter gives a row's disputes to the chosen folder, as one step" {
 
 test "Enter leaves alone a dispute that was already settled" {
   var user = grown_apart()
-  _ = user.press("a3{right}\r4")
+  _ = user.press("a3{right_arrow}\r4")
   expect user.rows()[..2] == ["Physics Science 2 best match", "Reading Science 2"]
   _ = user.press("\r")
   expect ["A", "B", "C"].map(title => user.home_of("L/Physics/{title}") else "")
@@ -706,14 +653,14 @@ test "p joins a row that isn't marked, but not the top" {
 }
 
 test "p doesn't join two folders of one collection" {
-  (left, other) = each(("A[ a ] B[ a ]", ""), ("", "A[ a ] B[ a ]"))
-  var user = on_overlaps(Driver.new(left, other))
+  (left, right) = each(("A[ a ] B[ a ]", ""), ("", "A[ a ] B[ a ]"))
+  var user = on_overlaps(Driver.new(left, right))
   user.expect_no_step("p", "from one collection")
 }
 
 test "a whole merge is settled on Overlaps" {
   var user = on_overlaps(grown_apart())
-  _ = user.press("a{right}\r\rp")
+  _ = user.press("a{right_arrow}\r\rp")
   expect user.rows().is_empty()
   screen = user.press("w")
   expect screen.contains("and finish?") and not screen.contains("twins")
@@ -722,12 +669,6 @@ test "a whole merge is settled on Overlaps" {
     "Physics[ A B C T P1 P2 P3 P4 S1 S2 ] Reading[ D E R1 R2 ] Recipes[ Soup Cake ] Later[ L1 ]"
   )
   expect titles_in(files.record.cut_text("LINKS MERGED").1 else "").size == 7
-}
-
-fn Driver.write(edit self) -> results.Results {
-  _ = @press("y")
-  expect @app.wants_to_write
-  results.Results.of_merge(@app.merge) else panic("nothing is left to decide")
 }
 
 test "twins don't stop a write, but the question counts them" {
@@ -761,7 +702,24 @@ test "twins are counted even if she has never been to Overlaps" {
 test "whatever is pressed, the overlaps on view are current, and only p or a joins folders" (
   presses: [u8; 40],
 ) {
-  keys = ["2a", "3", "4", "4", "\r", "\r", "a", "p", "u", "x", "l", "w", "n", "\t", down, right]
+  keys = [
+    "2a",
+    "3",
+    "4",
+    "4",
+    "\r",
+    "\r",
+    "a",
+    "p",
+    "u",
+    "x",
+    "l",
+    "w",
+    "n",
+    "\t",
+    down,
+    right_arrow,
+  ]
   var user = on_overlaps(grown_apart())
   folders = ["L/Physics", "L/Reading", "L/Recipes"].map(path => id_of(user.app.merge, path))
   for choice in presses {
@@ -782,6 +740,6 @@ test "a row's links can be scrolled, and its keys still work there" {
   links = List.filled_by(30, at => "link{at}").join(" ")
   var user = on_overlaps(Driver.new("A[ {links} ]", "X[ {links} ]"))
   expect not user.press("").contains("link29") and user.press("\t\x1b[F").contains("link29")
-  expect user.press("{right}\r").contains("0 disputed")
+  expect user.press("{right_arrow}\r").contains("0 disputed")
   expect user.home_of("L/A/link29") == "Combined / X"
 }
