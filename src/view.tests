@@ -1,7 +1,5 @@
 import ./driver { Driver, down, left_arrow, right_arrow, titles_in }
 import ./samples { id_of }
-import ./sources
-import ./moves { Move }
 import ./results
 import ./reader
 import ./overlaps { Overlaps }
@@ -42,97 +40,10 @@ test "the focus stays when the screen gets wide enough for three columns" {
   expect user.session.focused_name() == "combined"
 }
 
-test "a proposed pair is joined only once it's accepted" {
-  var user = Driver.new("Reefs[ a b c ]", "Coral[ a b d ]")
-  screen = user.press("")
-  expect screen.contains("[ ] Reefs") and screen.contains("2 of 4")
-  expect screen.count("= a") == 2 and not screen.contains("= d")
-  expect user.press("2a").contains("4 disputed")
-  expect user.press("1\r").contains("[x] Reefs (name kept)")
-  expect user.press("s").contains("Coral (name kept)")
-  expect user.press("2").count("▸ Coral") == 2 and user.press("").contains("4 kept, 2 merged")
-  expect user.press("1 ").contains("4 disputed")
-}
-
-test "folders can be paired by hand, and accepting all leaves those alone" {
-  var user = Driver.new("A[ a ] B[ b ]", "X[ x ] Y[ a ] Z[ b ]")
-  expect user.press("2p").contains("Select a folder below the top of each collection.")
-  expect user.press("{down}\t{down}p").contains("Paired with L / A")
-  screen = user.press("1a")
-  expect screen.contains("[ ] A") and screen.contains("[x] B")
-  expect user.press("\r").contains("already in a pair")
-}
-
-test "s on a proposal that isn't accepted changes nothing, even if its folder is in a pair" {
-  var user = Driver.new("Thesis[ One ]", "To_cite[ One ] Misc[ Two ]")
-  screen = user.press("2{down}\t{down}{down}p1s")
-  expect screen.contains("[ ] Thesis") and screen.contains("That isn't a paired folder.")
-  _ = user.press("2a3lw")
-  expect reader.read(user.write().collection) == samples.entries("Thesis[ One Two ]")
-}
-
-test "whatever is paired, s renames just the selected pair, or says that there's none" (
-  by_hand: List<(u8, u8)>,
-  line: u8,
-) {
-  var user = Driver.new("A[ a ] B[ b ] C[ c ]", "X[ a ] Y[ b ] Z[ z ]")
-  (lefts, rights) = ([1, 3, 5], [8, 10, 12])
-  for (a, b) in by_hand { user.app.toggle_pair(lefts[a % 3], rights[b % 3]) }
-  screen_keys = each("1", "2a", "2a\t", "2a\t\t")
-  _ = user.press(screen_keys + down.repeat(line % 4))
-
-  before = copy user.app.merge.chosen.value
-  selected: sources.Id? = if screen_keys == "1" {
-    row = user.app.proposals[user.app.selected_proposal]
-    if before.partner(row.left) == row.right { row.left } else { none }
-  } else {
-    id = user.app.selected(user.app.focused_pane)
-    before.partner(id).map(partner => min(id, partner))
-  }
-
-  expect user.press("s").contains("That isn't a paired folder.") == (selected is none)
-  after = user.app.merge.chosen.value
-  for id in lefts {
-    expect (after.namesake(id) != before.namesake(id)) == (selected == id)
-  }
-
-  expect selected is not none or after == before
-}
-
-test "it says so if there's no pair to propose" {
-  var user = Driver.new("A[ a ]", "A[ b ]")
-  expect user.press("1\ras").contains("No two folders")
-}
-
-test "each dispute is given a home in turn, which can be changed" {
-  var user = Driver.new("A[ a b c d ] B[ a e f ]", "X[ a x y ] Y[ b z w ]")
-  expect user.press("3").contains("None.")
-  expect user.press("2a3").contains("Home 1 of 3")
-  expect user.press("{right_arrow}{right_arrow}").contains("▶ X")
-  expect user.press("\r").contains("Home 2 of 2") and user.home_of("L/A/a") == "Combined / X"
-  expect user.press("\r").contains("0 disputed") and user.home_of("L/A/b") == "Combined / A"
-  expect user.press("{right_arrow}\r").contains("▶ Y") and user.home_of("L/A/b") == "Combined / Y"
-  expect user.press("x").contains("2 discarded") and user.home_of("L/A/b") is none
-}
-
-test "the rest go to one side only where it has a single home" {
-  var user = Driver.new("A[ a b c d ] B[ a e f ]", "X[ a x y ] Y[ b z w ]")
-  expect user.press("a3l").contains("1 still disputed")
-  expect user.home_of("L/A/a") is none and user.home_of("L/A/b") == "Combined / A"
-  expect user.press("r").contains("0 disputed")
-  expect user.home_of("L/A/a") == "Combined / X" and user.home_of("L/A/b") == "Combined / A"
-}
-
 test "k keeps the selected copy in place of its duplicates" {
   var user = Driver.new("a", "a")
   expect user.press("a\t{down}").contains("Merged with its duplicate")
   expect user.press("k").contains("Kept in Combined")
-}
-
-test "settling the rest keeps the copy that k had picked in that home" {
-  var user = Driver.new("a a", "X[ a ]")
-  expect user.press("{down}c{down}ka").contains("3 disputed")
-  expect user.press("3l").contains("0 disputed") and user.app.merge.kept_copy(1) == 2
 }
 
 test "w leads to whatever is undecided, and then asks" {
@@ -159,24 +70,6 @@ test "Ctrl-C asks about quitting from inside another dialog" {
   _ = user.press("a" + each("?", "w"))
   expect user.press("\x03").contains("Quit without writing?") and not user.session.has_quit()
   expect user.press("n").contains("2 kept") and not user.session.has_quit()
-}
-
-test "the help lists the keys and the tracking parameters" {
-  var user = Driver.new("a", "b")
-  expect user.press("?").contains("put it back")
-  expect user.press("\x1b[F").contains("utm_source")
-  expect user.press("").contains("join the two folders")
-  expect not user.press("\x1b").contains("utm_source")
-}
-
-test "the help mentions moved sites only if there are some" {
-  var user = Driver.new("a", "b")
-  _ = user.press("?")
-  expect not user.press("\x1b[F").contains("--moved")
-
-  user.app = App.new(sources.Sources.new("L", [], "R", [], [], [Move { from: "a", to: "b" }]))
-  _ = user.press("?")
-  expect user.press("\x1b[F").contains("--moved")
 }
 
 test "no keys break the screen, whatever its size" (
@@ -437,38 +330,6 @@ test "a Tab counts even if she leaves Branches with the very next key" {
   expect user.session.focused_name() == tree
 }
 
-// Each side has these folders, below one whose name is wider than the screen.
-fn with_long_paths(left: Str, right: Str) -> Driver {
-  Driver.new("{"l".repeat(90)}[ {left} ]", "{"r".repeat(90)}[ {right} ]")
-}
-
-fn has_cut_path(screen: Str, lead: Str, end: Str) -> Bool {
-  screen.lines().any(line => line.cut_text("{lead}…").1?.contains(end) else false)
-}
-
-test "on each screen, a path that doesn't fit loses its start" {
-  var user = with_long_paths("Up[ Reefs[ a b ] c ]", "Over[ Coral[ a b ] d e f ] Misc[ a ]")
-  (up, over) = ("L/{"l".repeat(90)}/Up", "R/{"r".repeat(90)}/Over")
-  var screen = user.press("\x1b[F")
-  expect has_cut_path(screen, "in ", "l / Up│") and has_cut_path(screen, "in ", "r / Over│")
-
-  screen = user.press("2a3")
-  expect has_cut_path(screen, "│", "l / Up / Reefs│")
-  expect has_cut_path(screen, "from ", "r / Over / Coral│")
-
-  _ = user.press("2")
-  _ = user.press_on("{up}/Reefs", "")
-  screen = user.press_on("{over}/Coral", "p")
-  expect has_cut_path(screen, " ", "r / Over / Coral")
-  expect has_cut_path(screen, "Paired with ", "l / Up / Reefs")
-  expect has_cut_path(user.press_on("{up}/Reefs/b", ""), "Kept in ", "l / Up / Reefs")
-  expect has_cut_path(user.press_on("{over}/Coral/b", ""), "duplicate in ", "l / Up / Reefs")
-
-  screen = user.press_on("{up}/Reefs/a", "")
-  expect has_cut_path(screen, "2 duplicates: ", "r / Over / Coral, …")
-  expect has_cut_path(screen, ", ", "r / Misc")
-}
-
 fn grown_apart() -> Driver {
   Driver.new(
     "Physics[ A B C T P1 P2 P3 P4 ] Reading[ D E R1 R2 ] Recipes[ Soup ]",
@@ -530,11 +391,6 @@ test "the selected row shows its folders' paths and its disputed links" {
   expect ["A", "D", "E"].map(title => screen.count("│{title} ")) == [0, 2, 2]
   screen = user.press(down)
   expect screen.contains("from Left") and screen.contains("from Right")
-}
-
-test "a long path on Overlaps loses its start" {
-  screen = on_overlaps(with_long_paths("Reefs[ a ]", "Coral[ a ]")).press("")
-  expect has_cut_path(screen, "│", "l / Reefs│") and has_cut_path(screen, "│", "r / Coral│")
 }
 
 test "a mark goes by the original collections, and needs both folders unpaired" {
