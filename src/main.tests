@@ -39,6 +39,34 @@ fn press(app: HostProcess, keys: Str, expected: Str) {
   expect becomes_true(1s, () => screen(app).contains(expected))
 }
 
+fn start_and_decide() -> HostProcess {
+  app = start_command("a.html b.html out", has_terminal: true)
+  press(app, "", "Proposed pairs")
+  press(app, "a2aw", "and finish?")
+  app
+}
+
+fn has_results() -> Bool {
+  read_file("out/bookmarks.html") is some(collection)
+    and collection.ends_with("Atlas</A>\n    </DL><p>\n</DL><p>\n")
+    and read_file("out/discarded.txt") is some(record)
+    and record.contains("Address: https://a.test?utm_source=mail")
+}
+
+fn expect_refusal(arguments: Str, message: Str) {
+  outcome = run_command(arguments)
+  expect outcome.exit_code == 1 and outcome.stderr.contains(message)
+}
+
+// A merge of the usual two files can still be written, so even an empty folder wasn't left there.
+fn expect_no_folder() {
+  write_file("a.html", left_file)
+  write_file("b.html", right_file)
+  app = start_and_decide()
+  app.type_text("y")
+  expect app.wait_for_exit(5s) == 0 and has_results()
+}
+
 test "both collections are shown" with scenarios {
   with_files(() => {
     app = start_command("a.html b.html out", has_terminal: true)
@@ -47,11 +75,6 @@ test "both collections are shown" with scenarios {
     app.type_text("q")
     expect app.wait_for_exit(1s) == 0 and read_file("out/bookmarks.html") is none
   })
-}
-
-fn expect_refusal(arguments: Str, message: Str) {
-  outcome = run_command(arguments)
-  expect outcome.exit_code == 1 and outcome.stderr.contains(message)
 }
 
 test "it says why it can't start" with scenarios {
@@ -73,12 +96,7 @@ test "a file on one line that lacks a quote is refused, and no folder is made" w
   with_files(() => {
     write_file("a.html", "<DL><DT><A {first}>A</A>{rest}</DL>")
     expect_refusal("a.html b.html out", "a.html: a stray tag, comment or quote on line 1 ")
-
-    // The folder's name is still free.
-    write_file("a.html", left_file)
-    app = start_and_decide()
-    app.type_text("y")
-    expect app.wait_for_exit(5s) == 0 and has_results()
+    expect_no_folder()
   })
 }
 
@@ -91,11 +109,7 @@ test "a damaged file's refusal says what's wrong and where, and makes no folder"
   with_files(() => {
     write_file("bad.html", ["<DL>", entry, "</DL>"].join(each("\n", "\r\n", "\r")))
     expect_refusal(each("bad.html b.html out", "a.html bad.html out"), "bad.html: {message}")
-
-    // The folder's name is still free.
-    app = start_and_decide()
-    app.type_text("y")
-    expect app.wait_for_exit(5s) == 0 and has_results()
+    expect_no_folder()
   })
 }
 
@@ -115,20 +129,6 @@ test "a file that breaks two rules is refused by the one that's checked first" w
     write_file("bad.html", file)
     expect_refusal("bad.html b.html out", "bad.html: {message}\n")
   })
-}
-
-fn start_and_decide() -> HostProcess {
-  app = start_command("a.html b.html out", has_terminal: true)
-  press(app, "", "Proposed pairs")
-  press(app, "a2aw", "and finish?")
-  app
-}
-
-fn has_results() -> Bool {
-  read_file("out/bookmarks.html") is some(collection)
-    and collection.ends_with("Atlas</A>\n    </DL><p>\n</DL><p>\n")
-    and read_file("out/discarded.txt") is some(record)
-    and record.contains("Address: https://a.test?utm_source=mail")
 }
 
 test "a merge is written, and isn't replaced by the next" with scenarios {
@@ -163,13 +163,7 @@ test "q doesn't ask once every step is undone" with scenarios {
     app.type_text("q")
     expect app.wait_for_exit(1s) == 0
     expect screen(app).contains("bookmerge: the merge wasn't finished")
-
-    // The folder's name is still free.
-    write_file("a.html", left_file)
-    write_file("b.html", right_file)
-    next = start_and_decide()
-    next.type_text("y")
-    expect next.wait_for_exit(5s) == 0 and has_results()
+    expect_no_folder()
   })
 }
 
@@ -392,11 +386,7 @@ test "a wrong --moved is refused, and nothing is written" with scenarios {
   with_files(() => {
     outcome = run_command("a.html b.html out --moved {value}")
     expect outcome.exit_code == 2 and outcome.stderr.contains("--moved")
-
-    // The folder's name is still free.
-    app = start_and_decide()
-    app.type_text("y")
-    expect app.wait_for_exit(5s) == 0 and has_results()
+    expect_no_folder()
   })
 }
 

@@ -298,6 +298,14 @@ fn Model.record(self) -> Text {
     + @section("FOLDERS LEFT OUT, WITH NOTHING TO HOLD", folders)
 }
 
+// Draws the model's two collections, and returns the program's merge of the same two.
+fn start_both(edit model: Model, edit rng: random.Rng, take moved: List<Move> = []) -> Merge {
+  left = model.draw_tree(edit rng, "L")
+  model.right_top = model.nodes.size
+  right = model.draw_tree(edit rng, "R")
+  Merge.new(Sources.new("L", left, "R", right, ["gclid"], moved))
+}
+
 // Makes a decision in both, and compares them.
 fn decide_in_both(edit merge: Merge, edit model: Model, decision: Decision) {
   var draft = copy model
@@ -343,10 +351,7 @@ fn expect_the_same(merge: Merge, model: Model) {
 test "both files are what the model says, whatever is decided" (seed: u64) {
   var rng = random.new(seed), model = Model {}
   moved = model.draw_moved_sites(edit rng)
-  left = model.draw_tree(edit rng, "L")
-  model.right_top = model.nodes.size
-  right = model.draw_tree(edit rng, "R")
-  var merge = Merge.new(Sources.new("L", left, "R", right, ["gclid"], moved))
+  var merge = start_both(edit model, edit rng, moved)
   for _ in 0..rng.below(40) {
     [kind, first, second] = [0, 1, 2].map(_ => u8(rng.below(256))) else panic("there are three")
     decide_in_both(edit merge, edit model, samples.any_decision(merge, kind, first, second))
@@ -371,10 +376,7 @@ test "both files are what the model says, whatever is decided" (seed: u64) {
 // The decisions above seldom come back to one pair, so these are about little else.
 test "a pair is where the model says, however its folders are placed and put back" (seed: u64) {
   var rng = random.new(seed), model = Model {}
-  left = model.draw_tree(edit rng, "L")
-  model.right_top = model.nodes.size
-  right = model.draw_tree(edit rng, "R")
-  var merge = Merge.new(Sources.new("L", left, "R", right, ["gclid"]))
+  var merge = start_both(edit model, edit rng)
   folders = model.ids().filter(id => not model.is_link(id))
   a = rng.choice(folders.filter(id => 0 < id < model.right_top)) else return
   b = rng.choice(folders.filter(id => id > model.right_top)) else return
