@@ -1,5 +1,6 @@
 """Runs the built program on a pseudo-terminal, and reads what it draws and writes."""
 import codecs
+import contextlib
 import fcntl
 import html.parser
 import os
@@ -57,8 +58,10 @@ class Screen:
                                  for column in range(1, COLUMNS + 1)) for row in range(1, ROWS + 1))
 
 
-def start(*options):
-    """Returns the program, started on left.html and right.html, and a function to type into it."""
+@contextlib.contextmanager
+def merging(*options):
+    """Starts the program on left.html and right.html, and gives a function to type into it. After
+    the block, the program has to exit with 0. It's killed if anything fails."""
     screen = Screen()
     terminal, child_end = pty.openpty()
     fcntl.ioctl(terminal, termios.TIOCSWINSZ, struct.pack("HHHH", ROWS, COLUMNS, 0, 0))
@@ -76,4 +79,21 @@ def start(*options):
         print(f"{keys[:8]!r} took {time.monotonic() - started:.2f} s")
         return found
 
-    return program, press
+    try:
+        yield press
+        assert program.wait(60) == 0
+    finally:
+        program.kill()
+
+
+def written_addresses():
+    """The addresses in the new collection, in order."""
+    links = Links()
+    with open("out/bookmarks.html", encoding="utf-8") as file:
+        links.feed(file.read())
+    return links.found
+
+
+def written_record():
+    with open("out/discarded.txt", encoding="utf-8") as file:
+        return file.read()

@@ -1,6 +1,6 @@
 #!/usr/bin/env python3
 """Uses each key of Overlaps on 200,000 links in 4,000 folders, and checks what's written."""
-from driver import Links, start
+from driver import merging, written_addresses
 
 FOLDERS, SIZE, SHARED = 2000, 50, 10
 
@@ -23,8 +23,7 @@ def right_pages(folder):
 
 write_collection("left", lambda folder: range(folder * SIZE, (folder + 1) * SIZE))
 write_collection("right", right_pages)
-program, press = start()
-try:
+with merging() as press:
     press("", "200000 waiting")
     press("a", r"\n0 waiting, 200000 disputed")
     press("4", r"Folder 0 +Folder 0 +10 best match, twins")
@@ -37,11 +36,6 @@ try:
     # This empties the right folders, apart from the one that Enter gave links to.
     press("3lw", "1 row of twins remains")
     press("y", "100000 kept in out/bookmarks.html")
-    assert program.wait(60) == 0
-finally:
-    program.kill()
 
-links = Links()
-with open("out/bookmarks.html", encoding="utf-8") as file:
-    links.feed(file.read())
-assert sorted(links.found) == sorted(f"https://a.test/{page}" for page in range(FOLDERS * SIZE))
+originals = [f"https://a.test/{page}" for page in range(FOLDERS * SIZE)]
+assert sorted(written_addresses()) == sorted(originals)

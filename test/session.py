@@ -8,7 +8,7 @@ import re
 import sys
 import urllib.parse
 
-from driver import Links, start
+from driver import merging, written_addresses, written_record
 
 LINKS = int(sys.argv[1]) if len(sys.argv) > 1 else 50_000
 FOLDER_SIZE = 25
@@ -48,8 +48,7 @@ def page_of(text):
 
 left = write_collection("left", 0)
 originals = left + write_collection("right", LINKS // 2)
-program, press = start()
-try:
+with merging() as press:
     press("", r"\[ \] left 0 +right 0 ")
     press("a", r"\[x\] left 0 ")
     press("2", "Combined")
@@ -61,19 +60,13 @@ try:
     press("\r" * still_open, r"\n0 waiting, 0 disputed")
     press("w", "and finish")
     press("y", "kept in out/bookmarks.html")
-    assert program.wait(60) == 0
-finally:
-    program.kill()
 
-links = Links()
-with open("out/bookmarks.html", encoding="utf-8") as file:
-    links.feed(file.read())
-with open("out/discarded.txt", encoding="utf-8") as file:
-    discarded, merged = (re.findall(r"^Address: (.*)", part, re.M)
-                         for part in file.read().split("LINKS MERGED"))
+kept = written_addresses()
+discarded, merged = (re.findall(r"^Address: (.*)", part, re.M)
+                     for part in written_record().split("LINKS MERGED"))
 
-kept_pages = set(map(page_of, links.found))
+kept_pages = set(map(page_of, kept))
 assert discarded == left[:125]
-assert collections.Counter(links.found + discarded + merged) == collections.Counter(originals)
-assert len(kept_pages) == len(links.found), "an address is there twice"
+assert collections.Counter(kept + discarded + merged) == collections.Counter(originals)
+assert len(kept_pages) == len(kept), "an address is there twice"
 assert kept_pages == set(map(page_of, originals[125:])), "a page was lost"
