@@ -1,6 +1,6 @@
 // The keys that work on every screen. Each screen's own tests are beside its view.
-import ./driver { Driver, down, left_arrow, right_arrow, titles_in }
-import ./samples { id_of }
+import ./driver { Driver }
+import ./samples
 
 test "w leads to whatever is undecided, and then asks" {
   var user = Driver.new("A[ a b ]", "X[ a c ]")
