@@ -112,14 +112,47 @@ test "folders that nest in opposite orders can both be paired" {
   expect merge.outline() == "A[ a B[ b ] c ]"
 }
 
-test "a branch stays where it's carried until it's put back, paired or not" (
+test "a branch that was just placed is in that folder, even if its pair is withdrawn" (
   left: [u8; 10],
   right: [u8; 10],
   steps: List<(u8, u8, u8)>,
 ) {
   var merge = Merge.new(both(generated(left), generated(right)))
   trees = copy merge.trees.value
-  var placed = Map<sources.Id, sources.Id>()  // each `i` that stands
+  for (kind, first, second) in steps {
+    decision = any_decision(merge, kind, first, second)
+    _ = merge.decide([decision]) catch _ { continue }
+    :place(branch, folder) = decision else continue
+
+    var alone = copy merge.chosen.value
+    if alone.partner(branch) is not none { alone.apply(trees, :unpair(branch)) }
+    expect alone.home(trees, branch) == alone.stand_in(trees, folder)
+  }
+}
+
+// The folder that a placed branch, or its pair, belongs in once the branch is put back. `placed`
+// has each `i` that stood until then.
+fn folder_after_put_back(trees: Sources, branch: Id, partner: Id?, placed: Map<Id, Id>) -> Id? {
+  other = partner else return trees.nodes[branch].parent
+  match trees.side(branch) {
+    // The pair stays only if its right folder was placed there too.
+    :left => if placed.get(other) == placed[branch] {
+      placed[branch]
+    } else {
+      trees.nodes[branch].parent
+    }
+    // The left folder's own `i` takes over, if it has one.
+    :right => placed.get(other) else trees.nodes[other].parent
+  }
+}
+
+test "a branch that's placed and then put back returns, unless its partner's own i holds it" (
+  left: [u8; 10],
+  right: [u8; 10],
+  steps: List<(u8, u8, u8)>,
+) {
+  var merge = Merge.new(both(generated(left), generated(right))), placed = Map<Id, Id>()
+  trees = copy merge.trees.value
   for (kind, first, second) in steps {
     decision = any_decision(merge, kind, first, second)
     _ = merge.decide([decision]) catch _ { continue }
@@ -130,19 +163,11 @@ test "a branch stays where it's carried until it's put back, paired or not" (
     :place(branch, folder) = decision else continue
     placed[branch] = folder
 
-    var alone = copy merge.chosen.value
-    if alone.partner(branch) is not none { alone.apply(trees, :unpair(branch)) }
-    expect alone.home(trees, branch) == alone.stand_in(trees, folder)
-
     var returned = copy merge.chosen.value
     returned.apply(trees, :put_back(branch))
-    shown = returned.stand_in(trees, branch)
-
-    // A left partner's own `i` takes over, and a right one's does if it was to the same folder.
-    partners_folder = if returned.partner(branch) is some(other) { placed.get(other) } else { none }
-    held_in = if shown != branch or partners_folder == folder { partners_folder } else { none }
-    expect returned.home(trees, shown)
-      == (held_in else trees.nodes[shown].parent).map(home => returned.stand_in(trees, home))
+    expected = folder_after_put_back(trees, branch, returned.partner(branch), placed)
+    expect returned.home(trees, returned.stand_in(trees, branch))
+      == expected.map(home => returned.stand_in(trees, home))
   }
 }
 
