@@ -1,5 +1,6 @@
-// A slow model of a whole merge, written from NOTES.md. It shares no code with the program, and
-// says which copy of each address belongs in which folder, and what the record has to list.
+// A slow model of a whole merge, written from README.md and NOTES.md. It shares no code with the
+// program, and says which copy of each address belongs in which folder, and what the record has to
+// list.
 import random
 import ./bookmarks { Entry }
 import ./choices { Decision }
