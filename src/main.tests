@@ -77,6 +77,23 @@ test "both collections are shown" with scenarios {
   })
 }
 
+const laptop: [u8] = embed "../demo/laptop.html"
+const office: [u8] = embed "../demo/office.html"
+
+test "the example in README.md runs as it's shown" with scenarios {
+  with_files(() => {
+    write_file("laptop.html", laptop)
+    write_file("office.html", office)
+    app = start_command("laptop.html office.html merged", has_terminal: true)
+    press(app, "", "[ ] Coral papers                     To cite                           3 of 5")
+    press(app, "", "[ ] Statistics                       R help                            2 of 3")
+    app.type_text("a2a3lwy")
+    expect app.wait_for_exit(5s) == 0
+    expect screen(app).contains("15 kept in merged/bookmarks.html")
+    expect screen(app).contains("7 merged and 0 discarded, as listed in merged/discarded.txt")
+  })
+}
+
 test "it says why it can't start" with scenarios {
   with_files(() => {
     write_file("cut.html", "<DL><DT><A HREF=a>")
