@@ -31,7 +31,9 @@ fn Choices.place(edit self, trees: Sources, branch: Id, folder: Id) {
 
   claim @fits(trees)
   claim if succeeds {
-    @place_of(branch) == folder and @place_of(@stand_in(trees, branch)) == folder
+    @placed_in.has(branch)
+      and @home(trees, branch) == @stand_in(trees, folder)
+      and @home(trees, @stand_in(trees, branch)) == @stand_in(trees, folder)
   }
 
   if trees.is_top(branch) { fail Refusal.top_stays }
